@@ -1,0 +1,57 @@
+// What the terminal supplies. Each record checks itself here, and yard.stet checks them together.
+import json { Json }
+import time { Date }
+import ./blame { Cause, Precedence }
+import ./tariff { Tariff }
+
+// Names and ids are printed on invoices and in messages.
+pub type Name = Text
+  where not it.is_blank(), "can't be blank",
+    not it.chars.any(char => char.is_unsafe_to_print()), "can't have control characters"
+
+// All that the terminal knows at the end of the day `as_of`.
+pub data Records {
+  terminal: Name,
+  as_of: Date,
+  precedence: Precedence = blame.default_precedence,
+  tariffs: List<Tariff>,
+  sailings: List<Sailing>,
+  visits: List<Visit>,
+  rulings: List<Ruling> = [],
+}
+
+pub Records is Json
+
+// `cutoff` is the last day on which a container can become ready for the ship.
+pub data Sailing { id: Name, cutoff: Date, departs: Date, changes: List<SailingChange> = [] }
+  where cutoff <= departs, "the cutoff is after the departure"
+
+pub data SailingChange { id: Name, announced: Date, cutoff: Date, departs: Date }
+  where cutoff <= departs, "the cutoff is after the departure"
+
+// One stay of a container. It has its own id because the same container may come back next month.
+pub data Visit {
+  id: Name,
+  container: Name,
+  container_type: Name,
+  shipper: Name,
+  line: Name,
+  sailing: Name,
+  booked: Date,
+  gate_in: Date,
+  ready: Date? = none,  // When its papers were complete, or none if they still aren't.
+  left: Date? = none,
+  rolls: List<Roll> = [],
+  holds: List<Hold> = [],
+}
+  where gate_in <= (left else gate_in), "it left before its gate-in",
+    rolls.all(roll => booked <= roll.date), "it was rolled before it was booked"
+
+// `to` is none if the container was left behind with no new sailing yet.
+pub data Roll { id: Name, date: Date, to: Name? = none }
+
+pub data Hold { id: Name, placed: Date, released: Date? = none }
+  where placed <= (released else placed), "it was released before it was placed"
+
+// `delay` is the id of a sailing change, a roll or a hold.
+pub data Ruling { delay: Name, date: Date, cause: Cause }

@@ -1,0 +1,62 @@
+// Records for the tests to start from. A date is a day of March 2027.
+import time { Date }
+import ./blame { Cause }
+import ./records { Name, Records, Ruling, Sailing, SailingChange, Visit }
+import ./tariff { Tariff, Tier }
+
+// Days past the 31st run on into the next months.
+pub fn march(day: Int) -> Date {
+  Date { year: 2027, month: 3, day: 1 }.plus_days(day - 1) else panic("tests use nearby days")
+}
+
+pub fn ruling(delay: Name, cause: Cause) -> Ruling { Ruling { delay, date: march(30), cause } }
+
+// The new cutoff is two days before the new departure.
+pub fn change(id: Name, announced: Int, departs: Int) -> SailingChange {
+  SailingChange {
+    id,
+    announced: march(announced),
+    cutoff: march(departs - 2),
+    departs: march(departs),
+  }
+}
+
+// One container comes in on the 3rd and leaves on the 10th, on the first of three weekly sailings.
+// Its tariff has five free days, five at 10, five at 20, and the rest at 40.
+pub fn on_schedule() -> Records {
+  tariff = Tariff {
+    container_type: "40ft",
+    from: march(1),
+    free_days: 5,
+    scale: [
+      Tier { from_day: 1, rate: 10 },
+      Tier { from_day: 6, rate: 20 },
+      Tier { from_day: 11, rate: 40 },
+    ],
+  }
+
+  visit = Visit {
+    id: "V1",
+    container: "MSKU1234565",
+    container_type: "40ft",
+    shipper: "Acme Tea",
+    line: "Blue Line",
+    sailing: "A",
+    booked: march(1),
+    gate_in: march(3),
+    ready: march(4),
+    left: march(10),
+  }
+
+  Records {
+    terminal: "North Quay",
+    as_of: march(31),
+    tariffs: [tariff],
+    sailings: [
+      Sailing { id: "A", cutoff: march(8), departs: march(10) },
+      Sailing { id: "B", cutoff: march(15), departs: march(17) },
+      Sailing { id: "C", cutoff: march(22), departs: march(24) },
+    ],
+    visits: [visit],
+  }
+}
