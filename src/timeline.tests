@@ -1,0 +1,108 @@
+import ./records { Hold, Records, Roll }
+import ./samples { change, march, on_schedule, ruling }
+
+fn leaving_on(day: Int) -> Records {
+  var late = on_schedule()
+  late.visits[0].left = march(day)
+  late
+}
+
+fn roll(id: Name, day: Int, to: Name?) -> Roll { Roll { id, date: march(day), to } }
+
+// Lists the visit's delays, with a star on those that protect the shipper. If there are no rulings,
+// the line is blamed for everything.
+fn delays_in(take given: Records) -> Text {
+  if given.rulings.is_empty() {
+    given.rulings = given.sailings.flat_map(
+      sailing => sailing.changes.map(c => ruling(c.id, :line))
+    )
+      + given.visits[0].rolls.map(roll => ruling(roll.id, :line))
+      + given.visits[0].holds.map(hold => ruling(hold.id, :line))
+  }
+
+  checked = Yard(given)
+  start = march(0).day_number()
+  stay = Timeline(checked, checked.records.visits[0]).stay(checked)
+  stay.delays
+    .map(
+      d => "{d.id} {d.first - start}-{d.last - start}{if d.protects_shipper { "*" } else { "" }}"
+    )
+    .join(", ")
+}
+
+test "each change and roll gets the days that it added" {
+  var given = leaving_on(19)
+  given.sailings[0].changes = [change("A late", 9, 12)]
+  given.sailings[1].changes = [change("B late", 14, 19)]
+  given.visits[0].rolls = [roll("R", 12, "B")]
+  expect delays_in(given) == "A late 11-12*, R 13-17*, B late 18-19*"
+}
+
+test "a ship that makes up time gives the days back, in whatever order its changes are listed" {
+  var given = leaving_on(18)
+  given.sailings[0].changes = [
+    change("third", 9, 18),
+    change("first", 5, 20),
+    change("second", 7, 15),
+  ]
+  expect delays_in(given) == "first 11-15*, third 16-18*"
+}
+
+test "a change isn't a delay if it was known beforehand, or came after the container was rolled" {
+  var given = leaving_on(19)
+  given.visits[0].booked = march(2)
+  given.sailings[0].changes = [change("before booking", 1, 12), change("after roll", 10, 25)]
+  given.sailings[1].changes = [change("before roll", 8, 19)]
+  given.visits[0].rolls = [roll("R", 9, "B")]
+  expect delays_in(given) == "R 13-19*"
+}
+
+test "a roll with no new sailing lasts until the container is given one" {
+  var given = on_schedule()
+  given.visits[0].left = none
+  given.visits[0].rolls = [roll("R", 10, none), roll("again", 11, none)]
+  expect delays_in(given) == "R 11-31*"
+
+  given.visits[0].left = march(24)
+  given.visits[0].rolls.push(roll("rebooked", 20, "C"))
+  expect delays_in(given) == "R 11-24*"
+}
+
+test "ready on time means in the yard, with its papers and no hold, on the day of the cutoff" {
+  (gate_in, papers, released, is_ready) =
+    each((8, 8, 8, true), (9, 8, 8, false), (8, 9, 8, false), (8, 8, 9, false))
+  var given = leaving_on(17)
+  given.visits[0].gate_in = march(gate_in)
+  given.visits[0].ready = march(papers)
+  given.visits[0].holds = [Hold { id: "H", placed: march(8), released: march(released) }]
+  given.visits[0].rolls = [roll("R", 10, "B")]
+  expect delays_in(given) == if is_ready { "R 11-17*" } else { "R 11-17" }
+}
+
+test "a cutoff that's brought forward doesn't make a shipper late" {
+  var given = leaving_on(17)
+  given.visits[0].ready = march(8)
+  given.sailings[0].changes = [change("early", 4, 7)]
+  given.visits[0].rolls = [roll("R", 7, "B")]
+  expect delays_in(given) == "R 11-17*"
+}
+
+test "a shipper that missed one ship can be on time for the next" {
+  var given = leaving_on(19)
+  given.visits[0].holds = [Hold { id: "H", placed: march(7), released: march(12) }]
+  given.visits[0].rolls = [roll("R", 10, "B")]
+  given.sailings[1].changes = [change("B late", 14, 19)]
+  expect delays_in(given) == "R 11-17, B late 18-19*, H 11-12"
+}
+
+test "only a delay with extra days needs a ruling, and a shipper's own roll doesn't protect it" {
+  var given = leaving_on(17)
+  given.visits[0].holds = [Hold { id: "H", placed: march(4), released: march(10) }]
+  given.visits[0].rolls = [roll("R", 10, "B")]
+  given.rulings = [ruling("H", :shipper)]
+  expect delays_in(given) fails Unruled { delay: "R" }
+
+  given.visits[0].holds[0].released = march(5)
+  given.rulings = [ruling("R", :shipper)]
+  expect delays_in(given) == "R 11-17"
+}
