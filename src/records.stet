@@ -2,7 +2,7 @@
 import json { Json }
 import time { Date }
 import ./blame { Cause, Precedence }
-import ./tariff { Tariff }
+import ./tariff { MoveKind, Tariff }
 
 // Names and ids are printed on invoices and in messages.
 pub type Name = Text
@@ -43,15 +43,20 @@ pub data Visit {
   left: Date? = none,
   rolls: List<Roll> = [],
   holds: List<Hold> = [],
+  moves: List<Move> = [],
 }
   where gate_in <= (left else gate_in), "it left before its gate-in",
-    rolls.all(roll => booked <= roll.date), "it was rolled before it was booked"
+    rolls.all(roll => booked <= roll.date), "it was rolled before it was booked",
+    moves.all(move => gate_in <= move.date <= (left else move.date)), "a move is outside its stay"
 
 // `to` is none if the container was left behind with no new sailing yet.
 pub data Roll { id: Name, date: Date, to: Name? = none }
 
 pub data Hold { id: Name, placed: Date, released: Date? = none }
   where placed <= (released else placed), "it was released before it was placed"
+
+// `delay` is the delay that the move was made for, if the terminal recorded one.
+pub data Move { id: Name, date: Date, kind: MoveKind, delay: Name? = none }
 
 // `delay` is the id of a sailing change, a roll or a hold.
 pub data Ruling { delay: Name, date: Date, cause: Cause }

@@ -2,7 +2,7 @@
 import time { Date }
 import ./blame { Cause }
 import ./records { Name, Records, Ruling, Sailing, SailingChange, Visit }
-import ./tariff { Tariff, Tier }
+import ./tariff { MovePrices, Tariff, Tier }
 
 // Days past the 31st run on into the next months.
 pub fn march(day: Int) -> Date {
@@ -33,6 +33,7 @@ pub fn on_schedule() -> Records {
       Tier { from_day: 6, rate: 20 },
       Tier { from_day: 11, rate: 40 },
     ],
+    moves: MovePrices { receive: 50, load: 120, shift: 35, inspect: 90 },
   }
 
   visit = Visit {

@@ -30,8 +30,15 @@ pub fn outcome_of(cause: Cause) -> Outcome {
   if cause.party() is some(party) { :charged(party) } else { :waived }
 }
 
+// The delay that an extra day belongs to, or none for a planned day.
+pub fn Stay.delay_on(self, day: DayNumber, precedence: Precedence) -> Delay? {
+  if day <= @booked_departure { return none }
+  blame.deciding_delay(@delays, day, precedence)
+    else fail Unexplained { date: Date.from_day_number(day) }
+}
+
 // Whether this is an extra day of a ship's delay, for which the container was ready on time.
-fn Stay.is_protected(self, day: Int) -> Bool {
+pub fn Stay.is_protected(self, day: Int) -> Bool {
   day > @booked_departure and blame.is_protected(@delays, day)
 }
 
@@ -45,7 +52,7 @@ spec fn Stay.protected_before(self, day: Int) -> Int {
 
 // The day is the party's if it's a planned day and the party is the shipper, or if the party caused
 // a delay that covers it.
-spec fn Stay.answers_for(self, party: Party, day: Int) -> Bool {
+pub spec fn Stay.answers_for(self, party: Party, day: Int) -> Bool {
   if day <= @booked_departure { return party == :shipper }
   any delay in @delays {
     delay.first <= day <= delay.last and delay.cause.party() == party
@@ -119,13 +126,7 @@ fn price_day(
 ) -> Day {
   require stay.first + protected_days <= day
 
-  date = Date.from_day_number(day)
-  delay: Delay? = if day <= stay.booked_departure {
-    none
-  } else {
-    blame.deciding_delay(stay.delays, day, precedence) else fail Unexplained { date }
-  }
-
+  delay = stay.delay_on(day, precedence)
   number = day - stay.first + 1
   outcome = if number <= tariff.free_days { :free } else { outcome_of(delay?.cause else :shipper) }
   rate = tariff.daily_rate(number)
@@ -135,5 +136,5 @@ fn price_day(
     0
   }
 
-  Day { date, outcome, rate, relief, delay: delay?.id }
+  Day { date: Date.from_day_number(day), outcome, rate, relief, delay: delay?.id }
 }

@@ -1,5 +1,5 @@
 import ./blame { default_precedence }
-import ./tariff { Tier }
+import ./tariff { MovePrices, Tier }
 
 // Two free days, two at 10, two at 20, and the rest at 40.
 const rising = Tariff {
@@ -11,6 +11,7 @@ const rising = Tariff {
     Tier { from_day: 3, rate: 20 },
     Tier { from_day: 5, rate: 40 },
   ],
+  moves: MovePrices { receive: 0, load: 0, shift: 0, inspect: 0 },
 }
 
 // Prices a stay that begins on day 1.

@@ -1,4 +1,4 @@
-// What the terminal charges for a type of container: free days, and then a rising scale.
+// What the terminal charges for a type of container: free days, a rising scale, and each move.
 import json { Json }
 import time { Date }
 import ./money { Price }
@@ -18,8 +18,34 @@ fn is_rising(tiers: [Tier]) -> Bool {
   }
 }
 
-pub data Tariff { container_type: Text, from: Date, free_days: Size, scale: Scale }
+// Every container is received and loaded once. The other kinds aren't routine.
+pub table MoveKind | is_routine: Bool {
+  receive          | true
+  load             | true
+  shift            | false
+  inspect          | false
+}
+
+pub MoveKind is Json
+
+pub data MovePrices { receive: Price, load: Price, shift: Price, inspect: Price }
+
+pub data Tariff {
+  container_type: Text,
+  from: Date,
+  free_days: Size,
+  scale: Scale,
+  moves: MovePrices,
+}
+
 pub Tariff is Json
+
+pub table Tariff.move_price(self, kind: MoveKind) -> Price {
+  _ | :receive => @moves.receive
+  _ | :load    => @moves.load
+  _ | :shift   => @moves.shift
+  _ | :inspect => @moves.inspect
+}
 
 // The rate for a day of the stay, where the day of gate-in is 1. Who pays has no part in it.
 pub fn Tariff.daily_rate(self, day: Size) -> Price {

@@ -1,7 +1,7 @@
 fn with_scale(scale: Str) -> Tariff {
-  json.decode_strict<Tariff>(
-    `{"container_type":"40ft","from":"2027-01-01","free_days":2,"scale":` + scale + "}"
-  )
+  terms = `"container_type":"40ft","from":"2027-01-01","free_days":2`
+  moves = `"moves":{"receive":1,"load":2,"shift":3,"inspect":4}`
+  json.decode_strict<Tariff>("\{{terms},{moves},\"scale\":{scale}}")
 }
 
 test "the free days come first, and then each tier in turn" {

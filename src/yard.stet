@@ -106,6 +106,7 @@ fn check_ids(records: Records) {
   check_unique(records.sailings.map(sailing => sailing.id))
   check_unique(records.visits.map(visit => visit.id))
   check_unique(delay_ids(records))
+  for visit in records.visits { check_unique(visit.moves.map(move => move.id)) }
   var starts = Set<(Text, Date)>()
   for tariff in records.tariffs {
     if not starts.add((tariff.container_type, tariff.from)) {
@@ -133,6 +134,7 @@ fn check_dates(records: Records) {
     check_past(visit.id, [visit.booked, visit.gate_in, visit.ready, visit.left], as_of)
     for roll in visit.rolls { check_past(roll.id, [roll.date], as_of) }
     for hold in visit.holds { check_past(hold.id, [hold.placed, hold.released], as_of) }
+    for move in visit.moves { check_past(move.id, [move.date], as_of) }
   }
 }
 
