@@ -1,5 +1,4 @@
 // Prices each yard move, and says who pays for it.
-import ./blame { Precedence }
 import ./money { Price }
 import ./records { Move }
 import ./storage { Outcome, Stay }

@@ -1,6 +1,7 @@
 import ./records { Hold, Name, Roll }
 import ./samples { march, on_schedule, ruling }
 import ./timeline { Timeline }
+import ./blame
 
 fn made(kind: MoveKind, day: Int, delay: Name? = none) -> Move {
   Move { id: "{kind.name} {day}", date: march(day), kind, delay }

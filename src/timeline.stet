@@ -103,6 +103,8 @@ fn Waits.follow(edit self, leg: Leg, was_ready: Bool) {
   }
 }
 
+pub fn Timeline.has_delay(self, id: Str) -> Bool { @spans.any(span => span.id == id) }
+
 // Only the delays that cover one of the container's extra days need a ruling.
 pub fn Timeline.stay(self, yard: Yard) -> Stay {
   var delays = List<Delay>()

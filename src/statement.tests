@@ -1,0 +1,200 @@
+import ./blame { Cause }
+import ./money { Money }
+import ./records { Hold, Move, Records, Roll, Sailing }
+import ./samples { change, march, on_schedule, ruling }
+import ./storage { Outcome }
+import ./stories { Story }
+
+fn statement_of(given: Records) -> Statement {
+  checked = Yard(given)
+  Statement(checked, checked.records.visits[0])
+}
+
+test "a visit isn't billed on a guess" {
+  var given = on_schedule()
+  given.visits[0].left = march(17)
+  expect statement_of(given) fails Undecided.unexplained(march(11))
+
+  given.visits[0].rolls = [Roll { id: "R", date: march(10), to: "B" }]
+  expect statement_of(given) fails Undecided.unruled("R")
+
+  given.sailings[2].changes = [change("C late", 9, 26)]
+  given.rulings = [ruling("R", :line), ruling("C late", :line)]
+  given.visits[0].moves = [Move { id: "M", date: march(12), kind: :shift, delay: "C late" }]
+  expect statement_of(given) fails Undecided.foreign_delay("M", "C late")
+}
+
+fn shipper_total(given: Records) -> Money {
+  found = statement_of(given)
+  found.days.filter(day => day.outcome == :charged(:shipper)).sum(day => day.rate - day.relief)
+    + found.moves.filter(move => move.outcome == :charged(:shipper)).sum(move => move.price)
+}
+
+// The ship is late, customs holds the container for the shipper's fault while it waits, and then
+// the shipper has it rolled to a ship that leaves a week after that one.
+fn late_ship_then_own_roll(days_late: Int, gate_in: Int) -> Records {
+  var given = on_schedule()
+  departs = 10 + days_late
+  given.as_of = march(60)
+  given.sailings[0].changes = [change("late", 5, departs)]
+  given.sailings[1] = Sailing { id: "B", cutoff: march(departs + 5), departs: march(departs + 7) }
+  edit visit = given.visits[0]
+  visit.gate_in = march(gate_in)
+  visit.left = march(departs + 7)
+  visit.holds = [Hold { id: "H", placed: march(9), released: march(departs) }]
+  visit.rolls = [Roll { id: "R", date: march(departs), to: "B" }]
+  visit.moves =
+    List.filled_by(days_late, at => Move { id: "M{at}", date: march(11 + at), kind: :shift })
+  given.rulings = [ruling("late", :line), ruling("H", :shipper), ruling("R", :shipper)]
+  given
+}
+
+test "however late the ship is, a shipper that met the cutoff pays the same" {
+  gate_in = each(2, 5, 8)
+  expect shipper_total(late_ship_then_own_roll(each(1..20), gate_in))
+    == shipper_total(late_ship_then_own_roll(0, gate_in))
+}
+
+// The rest of this file is a slow model. It reads the records afresh for each day, and calls none
+// of the library.
+
+// Something that set the day on which the container was due to leave, or none if it had no ship.
+data Notice { id: Text, due: Date?, was_ready: Bool }
+
+fn met_cutoff(visit: Visit, cutoff: Date) -> Bool {
+  visit.gate_in <= cutoff
+    and (visit.ready is some(ready) and ready <= cutoff)
+    and visit.holds.all(hold => hold.placed > cutoff or (hold.released else march(999)) <= cutoff)
+}
+
+// The first notice is the booking. A story lists its rolls and changes in order of date.
+fn notices(given: Records) -> List<Notice> {
+  visit = given.visits[0]
+  bookings = [Roll { id: "booking", date: visit.booked, to: visit.sailing }] + visit.rolls
+  var found = List<Notice>(), was_ready = false
+  for at, booking in bookings {
+    sailing = given.sailings.first_where(sailing => sailing.id == booking.to) else {
+      found.push(Notice { id: booking.id, due: none, was_ready })
+      continue
+    }
+
+    var due = sailing.departs, cutoff = sailing.cutoff, later = List<records.SailingChange>()
+    for each_change in sailing.changes {
+      if each_change.announced < booking.date {
+        due = each_change.departs
+        cutoff = each_change.cutoff
+      } else if bookings[at + 1..].all(next => each_change.announced <= next.date) {
+        later.push(each_change)
+      }
+    }
+
+    found.push(Notice { id: booking.id, due, was_ready })
+    if met_cutoff(visit, cutoff) or later.any(c => met_cutoff(visit, c.cutoff)) { was_ready = true }
+    for c in later { found.push(Notice { id: c.id, due: c.departs, was_ready }) }
+  }
+
+  found
+}
+
+fn ruled(given: Records, id: Str) -> Cause {
+  given.rulings.first_where(each_ruling => each_ruling.delay == id)?.cause
+    else panic("a story rules on every delay")
+}
+
+// Who caused the container to be there that day, and whether it was ready and waiting for a ship.
+fn model_cause(given: Records, date: Date) -> (Cause, Bool) {
+  history = notices(given)
+  if history[0].due is some(booked) and date <= booked { return (:shipper, false) }
+
+  // The notice after which the container was never again due to leave before this day.
+  var blamed: Notice? = none
+  for notice in history {
+    if notice.due is some(due) and due < date { blamed = none } else { blamed = blamed else notice }
+  }
+
+  var causes = given.visits[0].holds
+    .filter(hold => hold.placed <= date <= (hold.released else date))
+    .map(hold => ruled(given, hold.id))
+  var is_protected = false
+  if blamed is some(notice) {
+    causes.push(ruled(given, notice.id))
+    is_protected = notice.was_ready and ruled(given, notice.id) != :shipper
+  }
+
+  for cause in given.precedence {
+    if causes.has(cause) and not (is_protected and cause == :shipper) {
+      return (cause, is_protected)
+    }
+  }
+
+  fail NoCause { date }
+}
+
+data NoCause { date: Date }
+
+table model_outcome(cause: Cause) -> Outcome {
+  :shipper  => :charged(:shipper)
+  :line     => :charged(:line)
+  :terminal => :charged(:terminal)
+  :nobody   => :waived
+}
+
+fn model_rate(days_past_free: Int) -> Money {
+  match days_past_free {
+    1..=5 => 10
+    6..=10 => 20
+    11..=999 => 40
+    else => 0
+  }
+}
+
+// For each day and then each move: its date, its outcome, its price and the relief on it.
+fn model(given: Records) -> List<(Date, Outcome, Money, Money)> {
+  visit = given.visits[0]
+  var rows = List<(Date, Outcome, Money, Money)>()
+  var clock = -given.tariffs[0].free_days, clock_without_ship_delays = clock
+  for date in visit.gate_in.through(visit.left else given.as_of) {
+    (cause, is_protected) = model_cause(given, date)
+    clock += 1
+    if not is_protected { clock_without_ship_delays += 1 }
+    rate = model_rate(clock)
+    relief: Money = if cause == :shipper { rate - model_rate(clock_without_ship_delays) } else { 0 }
+    rows.push((date, if clock <= 0 { :free } else { model_outcome(cause) }, rate, relief))
+  }
+
+  for at, move in visit.moves {
+    is_repeat = visit.moves[..at].any(other => other.kind == move.kind and other.delay is none)
+    cause: Cause = if move.delay is some(id) {
+      ruled(given, id)
+    } else if move.kind is :receive | :load and not is_repeat {
+      :shipper
+    } else {
+      model_cause(given, move.date).0
+    }
+
+    price: Money = match move.kind {
+      :receive => 50
+      :load => 120
+      :shift => 35
+      :inspect => 90
+    }
+
+    rows.push((move.date, model_outcome(cause), price, 0))
+  }
+
+  rows
+}
+
+test "a statement agrees with the model" (story: Story) {
+  given = story.records()
+  expected = model(given) catch e {
+    expect statement_of(given) fails Undecided.unexplained(e.date)
+    return
+  }
+
+  actual = statement_of(given)
+  days: List<(Date, Outcome, Money, Money)> =
+    actual.days.map(day => (day.date, day.outcome, Money(day.rate), Money(day.relief)))
+  moves = actual.moves.map(m => (m.move.date, m.outcome, Money(m.price), Money.units(0)))
+  expect days + moves == expected
+}
