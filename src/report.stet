@@ -1,0 +1,44 @@
+// Lays out the library's results for people to read.
+import unicode
+import ./money { Price }
+import ./records { Visit }
+import ./statement { Statement }
+import ./storage { Outcome }
+
+table outcome_text(outcome: Outcome) -> Text {
+  :free           => "free"
+  :waived         => "waived"
+  :charged(party) => party.name
+}
+
+fn blank_if_zero(amount: Price) -> Text {
+  if amount == 0 { "" } else { amount.text() }
+}
+
+pub fn statement_text(visit: Visit, account: Statement) -> Text {
+  var rows: List<List<Text>> = [["date", "item", "payer", "price", "relief", "delay"]]
+  for at, day in account.days {
+    rows.push([
+      "{day.date}",
+      "day {at + 1}",
+      outcome_text(day.outcome),
+      day.rate.text(),
+      blank_if_zero(day.relief),
+      day.delay else "",
+    ])
+  }
+
+  for priced in account.moves {
+    rows.push([
+      "{priced.move.date}",
+      "{priced.move.kind.name} {priced.move.id}",
+      outcome_text(priced.outcome),
+      priced.price.text(),
+      "",
+      priced.delay else "",
+    ])
+  }
+
+  "{visit.id}: {visit.container}, shipped by {visit.shipper} with {visit.line}\n"
+    + unicode.format_table(rows, [:left, :left, :left, :right, :right])
+}
