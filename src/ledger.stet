@@ -1,0 +1,97 @@
+// Every document that has been issued, and the invoice lines that still stand.
+import json
+import ./documents { Document, Kind, Line, Payer }
+import ./lists
+import ./records { Name }
+
+pub data Charge { payer: Payer, line: Line }
+
+// A line of an invoice, which no credit note has canceled.
+pub data Billed { invoice: Name, charge: Charge }
+
+pub type Flaw = repeated_number(Name) | nothing_to_credit(credit_note: Name)
+
+pub Flaw is Shown {
+  fn text(self) -> Text {
+    match self {
+      :repeated_number(number) => "the number {number} is used twice"
+      :nothing_to_credit(number) => "{number} credits a line that isn't standing on an earlier invoice to that payer, for that visit"
+    }
+  }
+}
+
+pub type Ledger {
+  pub readonly documents: List<Document> = [],
+  numbers: Set<Name> = Set(),
+  standing: Map<Text, List<Billed>> = Map(),  // By the visit's id.
+  highest_serials: Map<Kind, Size> = Map(),
+}
+  claim every document in @documents { @numbers.has(document.number) }
+  claim every later in 0..@documents.size {
+    every earlier in 0..later { @documents[earlier].number != @documents[later].number }
+  }
+
+// The documents have to be in the order that they were issued.
+pub fn Ledger.new(take issued: List<Document>) -> Ledger {
+  claim if succeeds { result.documents == old issued }
+
+  var ledger = Ledger {}
+  for document in take issued { ledger.post(document) }
+  ledger
+}
+
+// This is the only way that a ledger changes.
+pub fn Ledger.post(edit self, take document: Document) {
+  claim if succeeds { @documents == old @documents + [old document] }
+  claim if fails { identical(self, old self) }
+
+  if @numbers.has(document.number) { fail Flaw.repeated_number(document.number) }
+
+  invoice = document.credits else document.number
+  lines =
+    document.lines.map(line => Billed { invoice, charge: Charge { payer: document.payer, line } })
+  match document.kind {
+    :invoice => @standing.get_or_insert(document.visit, []).extend(lines)
+    :credit_note => {
+      before = @billed(document.visit)
+      after = lists.unmatched(before, lines, billed => billed)
+      if after.size != before.size - lines.size { fail Flaw.nothing_to_credit(document.number) }
+      @standing[document.visit] = after
+    }
+  }
+
+  if serial_of(document) is some(serial) {
+    @highest_serials[document.kind] = max(serial, @highest_serials.get(document.kind) else 0)
+  }
+
+  @numbers.add(document.number)
+  @documents.push(document)
+}
+
+// The lines that stand for a visit, oldest first.
+pub fn Ledger.billed(self, visit: Str) -> [Billed] { @standing.get(visit) else [] }
+
+// Returns none for a number from another system, which may have any form.
+fn serial_of(document: Document) -> Size? {
+  digits = try document.number.strip_prefix(document.kind.prefix)
+  Size.of(try digits.parse_digits(10))
+}
+
+pub fn Ledger.next_number(self, kind: Kind) -> Name {
+  var serial: Int = @highest_serials.get(kind) else 0
+  loop {
+    serial += 1
+    number: Name = "{kind.prefix}{serial.zero_pad(6)}"
+    if not @numbers.has(number) { return number }
+  }
+}
+
+// An unknown field is refused, since saving the ledger again would drop it.
+pub fn Ledger.from_json(contents: [u8]) -> Ledger {
+  Ledger(json.decode_strict<List<Document>>(contents))
+}
+
+// A JSON list, with one document on each line.
+pub fn Ledger.to_json(self) -> Text {
+  "[" + @documents.map(document => "\n" + json.encode(document)).join(",") + "\n]\n"
+}

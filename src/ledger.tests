@@ -1,0 +1,57 @@
+import ./samples { march }
+
+fn day(date: Int) -> Line { Line { item: :storage(march(date)), price: 10 } }
+
+fn invoice(number: Name, take lines: List<Line>) -> Document {
+  payer = Payer { party: :shipper, name: "Acme Tea" }
+  Document { kind: :invoice, number, date: march(20), visit: "V1", container: "C", payer, lines }
+}
+
+fn credit(number: Name, credits: Name, take lines: List<Line>) -> Document {
+  Document { ..invoice(number, lines), kind: :credit_note, credits }
+}
+
+test "a credit note cancels just the lines that it repeats" {
+  books =
+    Ledger([invoice("1", [day(8), day(9)]), invoice("2", [day(9)]), credit("3", "1", [day(9)])])
+  expect books.billed("V1").map(billed => (billed.invoice, billed.charge.line))
+    == [("1", day(8)), ("2", day(9))]
+  expect books.billed("V2").is_empty()
+}
+
+test "a credit note can't give back what isn't standing" {
+  history = [invoice("1", [day(8), day(9)]), credit("2", "1", [day(9)])]
+  note = each(
+    credit("3", "1", [day(9)]),
+    credit("3", "1", [day(8), day(8)]),
+    credit("3", "1", [Line { ..day(8), price: 9 }]),
+    credit("3", "2", [day(9)]),
+    credit("3", "9", [day(8)]),
+    Document { ..credit("3", "1", [day(8)]), visit: "V2" },
+    Document { ..credit("3", "1", [day(8)]), payer: Payer { party: :line, name: "Acme Tea" } },
+  )
+  expect Ledger(history + [note]) fails Flaw.nothing_to_credit("3")
+}
+
+test "a number can't be used twice" {
+  expect Ledger([invoice("1", [day(8)]), credit("1", "1", [day(8)])]) fails :repeated_number("1")
+}
+
+test "each kind's numbers go on from its highest" {
+  books = Ledger([invoice("INV-000417", []), invoice("INV-9", []), invoice("2027/5000", [])])
+  expect books.next_number(:invoice) == "INV-000418"
+  expect books.next_number(:credit_note) == "CN-000001"
+
+  huge = Ledger([invoice("INV-{1 << 56}", []), invoice("INV-{(1 << 56) + 1}", [])])
+  expect huge.next_number(:invoice) == "INV-{(1 << 56) + 2}"
+}
+
+test "a ledger reads back from its JSON" {
+  lines = [
+    Line { ..day(8), relief: 2.50 },
+    Line { item: :move("M1"), price: 35 },
+    Line { item: :lump_sum("March \"storage\""), price: 400 },
+  ]
+  books = Ledger(each([], [invoice("1", lines), credit("2", "1", lines)]))
+  expect Ledger.from_json(books.to_json()).documents == books.documents
+}
