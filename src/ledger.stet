@@ -1,5 +1,6 @@
 // Every document that has been issued, and the invoice lines that still stand.
 import json
+import time { Date }
 import ./documents { Document, Kind, Line, Payer }
 import ./lists
 import ./records { Name }
@@ -24,6 +25,7 @@ pub type Ledger {
   pub readonly documents: List<Document> = [],
   numbers: Set<Name> = Set(),
   standing: Map<Text, List<Billed>> = Map(),  // By the visit's id.
+  last_dates: Map<Text, Date> = Map(),        // By the visit's id.
   highest_serials: Map<Kind, Size> = Map(),
 }
   claim every document in @documents { @numbers.has(document.number) }
@@ -64,12 +66,16 @@ pub fn Ledger.post(edit self, take document: Document) {
     @highest_serials[document.kind] = max(serial, @highest_serials.get(document.kind) else 0)
   }
 
+  @last_dates[document.visit] = max(document.date, @last_issued(document.visit) else document.date)
   @numbers.add(document.number)
   @documents.push(document)
 }
 
 // The lines that stand for a visit, oldest first.
 pub fn Ledger.billed(self, visit: Str) -> [Billed] { @standing.get(visit) else [] }
+
+// The date of the visit's latest document, if it has any.
+pub fn Ledger.last_issued(self, visit: Str) -> Date? { @last_dates.get(visit) }
 
 // Returns none for a number from another system, which may have any form.
 fn serial_of(document: Document) -> Size? {

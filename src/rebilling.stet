@@ -1,0 +1,157 @@
+// Issues the credit notes and invoices that bring a ledger into line with the terminal's records.
+import time { Date }
+import ./blame { Party }
+import ./documents { Document, Kind, Line, Lines, Payer }
+import ./ledger { Billed, Charge, Ledger }
+import ./lists
+import ./records { Name, Visit }
+import ./statement { Statement, Undecided }
+import ./yard { Yard }
+
+pub type Reason = undecided(Undecided) | billed_later(Date) | too_large
+
+pub Reason is Shown {
+  fn text(self) -> Text {
+    match self {
+      :undecided(undecided) => undecided.text()
+      :billed_later(date) => "it has a document dated {date}, which is after as_of"
+      :too_large => "an invoice's total would be too large"
+    }
+  }
+}
+
+// Nothing was issued for this visit, and its invoices stand as they were.
+pub data HeldBack { visit: Name, reason: Reason }
+
+pub data Run { issued: List<Document> = [], held_back: List<HeldBack> = [] }
+
+// Adds the new documents to the ledger, and returns them too. A visit that's in the ledger and not
+// in the records is left alone.
+pub fn rebill(edit books: Ledger, yard: Yard) -> Run {
+  claim books.documents == old books.documents + result.issued
+
+  start = books.documents.size
+  var held_back = List<HeldBack>()
+  for visit in yard.records.visits {
+    drafts = drafts_for(visit, books, yard) catch reason {
+      held_back.push(HeldBack { visit: visit.id, reason })
+      continue
+    }
+
+    for draft in take drafts { issue(edit books, draft, visit, yard.records.as_of) }
+  }
+
+  Run { issued: copy books.documents[start..], held_back }
+}
+
+// A document that has no number yet.
+data Draft { credits: Name?, payer: Payer, lines: Lines }
+
+// One credit note for each invoice that has a wrong line, and then one invoice for each payer.
+fn drafts_for(visit: Visit, books: Ledger, yard: Yard) -> List<Draft> {
+  // An old export of the records mustn't undo what a newer one billed.
+  if books.last_issued(visit.id) is some(date) and date > yard.records.as_of {
+    fail Reason.billed_later(date)
+  }
+
+  account = Statement(yard, visit) catch undecided { fail Reason.undecided(undecided) }
+  changes = corrections(books.billed(visit.id), charges(account, visit, yard.records.terminal))
+  var drafts = List<Draft>()
+  for invoice, wrong in changes.to_credit.group_by(billed => billed.invoice) {
+    lines = wrong.map(billed => billed.charge.line)
+    drafts.push(Draft { credits: invoice, payer: wrong[0].charge.payer, lines })
+  }
+
+  for payer, missing in changes.to_invoice.group_by(charge => charge.payer) {
+    lines = Lines.of(missing.map(charge => charge.line)) else fail Reason.too_large
+    drafts.push(Draft { credits: none, payer, lines })
+  }
+
+  drafts
+}
+
+fn issue(edit books: Ledger, take draft: Draft, visit: Visit, date: Date) {
+  kind: Kind = if draft.credits is none { :invoice } else { :credit_note }
+  document = Document {
+    kind,
+    number: books.next_number(kind),
+    credits: draft.credits,
+    date,
+    visit: visit.id,
+    container: visit.container,
+    payer: draft.payer,
+    lines: draft.lines,
+  }
+
+  books.post(document) catch _ {
+    panic("a draft gets a new number, and credits standing lines")
+  }
+}
+
+fn payer_of(party: Party, visit: Visit, terminal: Name) -> Payer {
+  name = match party {
+    :shipper => visit.shipper
+    :line => visit.line
+    :terminal => terminal
+  }
+
+  Payer { party, name }
+}
+
+// One charge for each day and move that's charged to a party, unless its price is nothing.
+fn charges(account: Statement, visit: Visit, terminal: Name) -> List<Charge> {
+  claim every party: Party {
+    result.sum(charge => if charge.payer.party == party {
+      charge.line.price - charge.line.relief
+    } else {
+      0
+    })
+      == account.days.sum(day => if day.outcome == :charged(party) {
+        day.rate - day.relief
+      } else {
+        0
+      })
+        + account.moves.sum(priced => if priced.outcome == :charged(party) {
+          priced.price
+        } else {
+          0
+        })
+  }
+
+  var due = List<Charge>()
+  for day in account.days {
+    if day.outcome is :charged(party) and day.rate > 0 {
+      line = Line { item: :storage(day.date), price: day.rate, relief: day.relief }
+      due.push(Charge { payer: payer_of(party, visit, terminal), line })
+    }
+  }
+
+  for priced in account.moves {
+    if priced.outcome is :charged(party) and priced.price > 0 {
+      line = Line { item: :move(priced.move.id), price: priced.price }
+      due.push(Charge { payer: payer_of(party, visit, terminal), line })
+    }
+  }
+
+  due
+}
+
+data Corrections { to_credit: List<Billed>, to_invoice: List<Charge> }
+
+fn corrections(billed: [Billed], due: [Charge]) -> Corrections {
+  claim every charge: Charge {
+    standing = billed.count(each => each.charge == charge)
+    credited = result.to_credit.count(each => each.charge == charge)
+    invoiced = result.to_invoice.count(each => each == charge)
+
+    // Afterward, exactly what's due stands, and nothing was credited just to be invoiced again.
+    standing - credited + invoiced == due.count(each => each == charge)
+      and credited <= standing
+      and (credited == 0 or invoiced == 0)
+  }
+
+  Corrections {
+    to_credit: lists.unmatched(billed, due, each => each.charge),
+    to_invoice: lists.unmatched(due, billed.map(each => each.charge), charge => charge),
+  }
+}

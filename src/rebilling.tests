@@ -1,0 +1,148 @@
+import ./blame { Cause }
+import ./money { Money }
+import ./records { Records, Roll }
+import ./samples { march, on_schedule, ruling }
+import ./stories { Story }
+
+// The container is rolled from the 10th to the 17th.
+fn rolled_by(cause: Cause) -> Records {
+  var given = on_schedule()
+  given.visits[0].left = march(17)
+  given.visits[0].rolls = [Roll { id: "R", date: march(10), to: "B" }]
+  given.rulings = [ruling("R", cause)]
+  given
+}
+
+fn issued(edit books: Ledger, given: Records) -> List<Text> {
+  rebill(edit books, Yard(given)).issued.map(document => {
+    credits = if document.credits is some(invoice) { " for {invoice}" } else { "" }
+    "{document.number}{credits} {document.payer.name} {document.total()}"
+  })
+}
+
+test "each new ruling moves just the extra days, and repeating a run issues nothing" {
+  var books = Ledger([])
+  expect issued(edit books, rolled_by(:shipper)) == ["INV-000001 Acme Tea 150.00"]
+  expect issued(edit books, rolled_by(:line))
+    == ["CN-000001 for INV-000001 Acme Tea 120.00", "INV-000002 Blue Line 120.00"]
+  expect issued(edit books, rolled_by(:line)).is_empty()
+  expect issued(edit books, rolled_by(:terminal))
+    == ["CN-000002 for INV-000002 Blue Line 120.00", "INV-000003 North Quay 120.00"]
+  expect issued(edit books, rolled_by(:nobody)) == ["CN-000003 for INV-000003 North Quay 120.00"]
+}
+
+test "a stay that has grown gets an invoice for the new days alone" {
+  var books = Ledger([])
+  expect issued(edit books, on_schedule()) == ["INV-000001 Acme Tea 30.00"]
+  expect issued(edit books, rolled_by(:shipper)) == ["INV-000002 Acme Tea 120.00"]
+}
+
+test "an invoice to the wrong company is credited to that company" {
+  var books = Ledger([]), corrected = on_schedule()
+  _ = issued(edit books, on_schedule())
+  corrected.visits[0].shipper = "Acme Coffee"
+  expect issued(edit books, corrected)
+    == ["CN-000001 for INV-000001 Acme Tea 30.00", "INV-000002 Acme Coffee 30.00"]
+}
+
+fn earlier_invoice(number: Name, line: Line) -> Document {
+  payer = Payer { party: :shipper, name: "Acme Tea" }
+  Document {
+    kind: :invoice,
+    number,
+    date: march(20),
+    visit: "V1",
+    container: "MSKU1234565",
+    payer,
+    lines: [line],
+  }
+}
+
+test "a lump sum is credited, and so is the second invoice for one day" {
+  day = Line { item: :storage(march(8)), price: 10 }
+  lump_sum = Line { item: :lump_sum("Storage"), price: 150 }
+  var books =
+    Ledger([earlier_invoice("A", day), earlier_invoice("B", day), earlier_invoice("C", lump_sum)])
+  expect issued(edit books, on_schedule()) == [
+    "CN-000001 for B Acme Tea 10.00",
+    "CN-000002 for C Acme Tea 150.00",
+    "INV-000001 Acme Tea 20.00",
+  ]
+}
+
+test "a visit that's held back keeps its invoices, and the others are billed" {
+  var books = Ledger([]), given = rolled_by(:line)
+  _ = issued(edit books, on_schedule())
+  given.rulings = []
+  given.visits.push(Visit { ..on_schedule().visits[0], id: "V2", container: "TGHU7654321" })
+  run = rebill(edit books, Yard(given))
+  expect run.held_back == [HeldBack { visit: "V1", reason: :undecided(:unruled("R")) }]
+  expect run.issued.map(document => document.visit) == ["V2"]
+}
+
+test "older records don't undo a later bill" {
+  var books = Ledger([])
+  _ = issued(edit books, rolled_by(:line))
+  expect rebill(edit books, Yard(Records { ..on_schedule(), as_of: march(30) }))
+    == Run { held_back: [HeldBack { visit: "V1", reason: :billed_later(march(31)) }] }
+}
+
+test "a total that's too large holds the visit back, with nothing credited" {
+  var books = Ledger([]), given = rolled_by(:line)
+  _ = issued(edit books, rolled_by(:shipper))
+  given.tariffs[0].scale[2].rate = Money.units(Int.max_value())
+  given.tariffs[0].free_days = 0
+  expect rebill(edit books, Yard(given))
+    == Run { held_back: [HeldBack { visit: "V1", reason: :too_large }] }
+}
+
+// How often the documents have charged this line to this party, less how often they've credited it.
+fn times_charged(history: [Document], party: Party, line: Line) -> Int {
+  history.filter(document => document.payer.party == party).sum(document => {
+    document.lines.count(each => each == line) * if document.kind == :invoice { 1 } else { -1 }
+  })
+}
+
+fn balance(history: [Document], party: Party) -> Money {
+  history.filter(document => document.payer.party == party).sum(document => {
+    document.total() * if document.kind == :invoice { 1 } else { -1 }
+  })
+}
+
+type Revisions = List<Story> where it.size <= 4
+
+test "however the records were revised, each party is left with just its own days and moves" (
+  revisions: Revisions,
+) {
+  var books = Ledger([])
+  for story in revisions {
+    checked = Yard(story.records())
+    run = rebill(edit books, checked)
+    account = Statement(checked, checked.records.visits[0]) catch _ {
+      expect run.issued.is_empty() and run.held_back.size == 1
+      continue
+    }
+
+    var owed = List<(Party, Line)>()
+    for day in account.days {
+      if day.outcome is :charged(party) {
+        owed.push((party, Line { item: :storage(day.date), price: day.rate, relief: day.relief }))
+      }
+    }
+
+    for priced in account.moves {
+      if priced.outcome is :charged(party) {
+        owed.push((party, Line { item: :move(priced.move.id), price: priced.price }))
+      }
+    }
+
+    for (party, line) in owed { expect times_charged(books.documents, party, line) == 1 }
+    for party in Party.all {
+      expect balance(books.documents, party)
+        == owed.filter(each => each.0 == party).sum(each => each.1.price - each.1.relief)
+    }
+
+    books = Ledger.from_json(books.to_json())
+    expect rebill(edit books, checked) == Run {}
+  }
+}
