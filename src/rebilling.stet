@@ -8,13 +8,18 @@ import ./records { Name, Visit }
 import ./statement { Statement, Undecided }
 import ./yard { Yard }
 
-pub type Reason = undecided(Undecided) | billed_later(Date) | too_large
+pub type Reason =
+  | undecided(Undecided)
+  | billed_later(Date)
+  | billed_elsewhere(visit: Name, Date)
+  | too_large
 
 pub Reason is Shown {
   fn text(self) -> Text {
     match self {
       :undecided(undecided) => undecided.text()
       :billed_later(date) => "it has a document dated {date}, which is after as_of"
+      :billed_elsewhere(other, date) => "its storage on {date} is invoiced under the visit {other}"
       :too_large => "an invoice's total would be too large"
     }
   }
@@ -31,9 +36,10 @@ pub fn rebill(edit books: Ledger, yard: Yard) -> Run {
   claim books.documents == old books.documents + result.issued
 
   start = books.documents.size
+  stray = stray_days(books, yard)
   var held_back = List<HeldBack>()
   for visit in yard.records.visits {
-    drafts = drafts_for(visit, books, yard) catch reason {
+    drafts = drafts_for(visit, books, yard, stray) catch reason {
       held_back.push(HeldBack { visit: visit.id, reason })
       continue
     }
@@ -44,17 +50,42 @@ pub fn rebill(edit books: Ledger, yard: Yard) -> Run {
   Run { issued: copy books.documents[start..], held_back }
 }
 
+// The visit that each container's day is invoiced under, for the visits that aren't in the records.
+// If a visit's id were changed, nothing would credit those days, and they'd be billed again.
+type StrayDays = Map<(Name, Date), Name>
+
+fn stray_days(books: Ledger, yard: Yard) -> StrayDays {
+  var seen = Set.of(yard.records.visits.map(visit => visit.id)), stray = StrayDays()
+  for document in reverse books.documents {
+    if not seen.add(document.visit) { continue }
+
+    for billed in books.billed(document.visit) {
+      if billed.charge.line.item is :storage(date) {
+        stray[(document.container, date)] = document.visit
+      }
+    }
+  }
+
+  stray
+}
+
 // A document that has no number yet.
 data Draft { credits: Name?, payer: Payer, lines: Lines }
 
 // One credit note for each invoice that has a wrong line, and then one invoice for each payer.
-fn drafts_for(visit: Visit, books: Ledger, yard: Yard) -> List<Draft> {
+fn drafts_for(visit: Visit, books: Ledger, yard: Yard, stray: StrayDays) -> List<Draft> {
   // An old export of the records mustn't undo what a newer one billed.
   if books.last_issued(visit.id) is some(date) and date > yard.records.as_of {
     fail Reason.billed_later(date)
   }
 
   account = Statement(yard, visit) catch undecided { fail Reason.undecided(undecided) }
+  for day in account.days {
+    if stray.get((visit.container, day.date)) is some(other) {
+      fail Reason.billed_elsewhere(other, day.date)
+    }
+  }
+
   changes = corrections(books.billed(visit.id), charges(account, visit, yard.records.terminal))
   var drafts = List<Draft>()
   for invoice, wrong in changes.to_credit.group_by(billed => billed.invoice) {

@@ -80,6 +80,17 @@ test "a visit that's held back keeps its invoices, and the others are billed" {
   expect run.issued.map(document => document.visit) == ["V2"]
 }
 
+test "a visit whose id has changed isn't billed again, but the container's next visit is billed" {
+  var books = Ledger([]), given = on_schedule()
+  _ = issued(edit books, given)
+  given.visits[0].id = "V2"
+  expect rebill(edit books, Yard(given))
+    == Run { held_back: [HeldBack { visit: "V2", reason: :billed_elsewhere("V1", march(8)) }] }
+
+  given.visits[0] = Visit { ..given.visits[0], sailing: "B", gate_in: march(11), left: march(17) }
+  expect issued(edit books, given) == ["INV-000002 Acme Tea 20.00"]
+}
+
 test "older records don't undo a later bill" {
   var books = Ledger([])
   _ = issued(edit books, rolled_by(:line))
