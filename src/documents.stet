@@ -42,9 +42,6 @@ pub data Document {
   where (kind == :credit_note) == (credits is not none),
     "a credit note has to name the invoice that it credits, and an invoice can't"
 
-pub Document is Json {
-  is_saved = true
-  omits_defaults = true
-}
+pub Document is Json { is_saved = true }
 
 pub fn Document.total(self) -> Money { total_of(@lines) else panic("Lines have a total") }

@@ -3,6 +3,8 @@ import cli
 import io
 import json
 import system
+import ./ledger { Ledger }
+import ./rebilling { Run }
 import ./records { Records }
 import ./report
 import ./statement { Statement }
@@ -11,9 +13,15 @@ import ./yard { Yard }
 // Rebills storage and handling for containers that missed their ship.
 type Command =
   | statement(records: cli.File, StatementOptions)  // show who pays for each day and move
+  | rebill(records: cli.File, ledger: cli.File, RebillOptions)  // issue credit notes and invoices
+  | show(ledger: cli.File)  // show every document in the ledger
 
 data StatementOptions {
   visit: Text?,  // show only this visit
+}
+
+data RebillOptions {
+  dry_run: Bool,  // show the documents, and leave the ledger as it is
 }
 
 Command is cli.Cli
@@ -25,8 +33,22 @@ type Failure = refused(Text) | output_lost(Text)
 // What a command has to print. `held_back` has a message for each visit that it left out.
 data Output { sections: List<Text> = [], held_back: List<Text> = [] }
 
-fn read_yard(file: cli.File) -> Yard {
-  contents = io.read(file.path()) catch e { fail Failure.refused(e.unquoted()) }
+fn read_file(file: cli.File) -> List<u8> {
+  io.read(file.path()) catch e { fail Failure.refused(e.unquoted()) }
+}
+
+fn parse_ledger(contents: [u8]) -> Ledger {
+  Ledger.from_json(contents) catch e {
+    reason = match e {
+      json.Error(error) => "{error}"
+      ledger.Flaw(flaw) => flaw.text()
+    }
+
+    fail Failure.refused("the ledger is refused: {reason}")
+  }
+}
+
+fn parse_yard(contents: [u8]) -> Yard {
   Yard(json.decode_strict<Records>(contents)) catch e {
     reason = match e {
       json.Error(error) => "{error}"
@@ -57,9 +79,47 @@ fn statements(checked: Yard, only: Text?) -> Output {
   output
 }
 
+// Runs on the same ledger take turns, so two at once can't both invoice a day.
+fn rebill_and_save(checked: Yard, ledger_file: cli.File) -> Run {
+  var outcome = Run {}
+  io.update(ledger_file.path(), had => {
+    // Starting a new ledger after a mistyped name would invoice everything again.
+    contents =
+      had else fail Failure.refused("there's no such ledger. A new one is a file that holds []")
+    var books = parse_ledger(contents)
+    outcome = rebilling.rebill(edit books, checked)
+    if outcome.issued.is_empty() { copy contents } else { books.to_json().into_bytes() }
+  }) catch io.Error(e) {
+    fail Failure.refused("the ledger may not have been saved: {e.unquoted()}")
+  }
+
+  outcome
+}
+
+fn rebill(checked: Yard, ledger_file: cli.File, is_dry_run: Bool) -> Output {
+  claim if is_dry_run { io.update never called }
+
+  outcome = if is_dry_run {
+    var books = parse_ledger(read_file(ledger_file))
+    rebilling.rebill(edit books, checked)
+  } else {
+    rebill_and_save(checked, ledger_file)
+  }
+
+  Output {
+    sections: outcome.issued.map(report.document_text),
+    held_back: outcome.held_back.map(held => "{held.visit} is held back: {held.reason.text()}"),
+  }
+}
+
 fn run(command: Command) -> u8 {
   output = match command {
-    :statement(records, options) => statements(read_yard(records), options.visit)
+    :statement(records, options) => statements(parse_yard(read_file(records)), options.visit)
+    :rebill(records, ledger_file, options) =>
+      rebill(parse_yard(read_file(records)), ledger_file, options.dry_run)
+    :show(ledger_file) => Output {
+      sections: parse_ledger(read_file(ledger_file)).documents.map(report.document_text),
+    }
   }
 
   for message in output.held_back { _ = report_error(1, message) }

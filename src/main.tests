@@ -1,11 +1,16 @@
 // These tests run the real main on a simulated machine.
-import server/scenarios { CommandResult, run_command, write_file }
+import server/scenarios {
+  CommandResult, check_all_or_nothing, check_concurrent, run_command, write_file,
+}
 
 const example_records: [u8] = embed "../examples/records.json"
+const example_ledger: [u8] = embed "../examples/ledger.json"
 
 fn with_tool(scene: fn()) {
   scenarios.run(main, autostart: false, () => {
     write_file("records", example_records)
+    write_file("appealed", example_records.replace(`"cause": "terminal"`, `"cause": "shipper"`))
+    write_file("ledger", example_ledger)
     scene()
   })
 }
@@ -67,4 +72,109 @@ test "records that can't be used are refused, with exit code 2" with scenarios {
     expect run_command("statement x")
       == refusal(`the records are refused: "visits[0]": a move is outside its stay`)
   })
+}
+
+const example_documents = """
+  Credit note CN-000001 of 2027-03-18, against INV-000417
+  To Acme Tea (shipper), for MSKU1234565 (V1)
+  Storage 9 to 15 March  130.00
+  move M2                 35.00
+  total credited         165.00
+
+  Invoice INV-000418 of 2027-03-18
+  To Acme Tea (shipper), for MSKU1234565 (V1)
+  storage 2027-03-09  10.00
+  storage 2027-03-10  10.00
+  total due           20.00
+
+  Invoice INV-000419 of 2027-03-18
+  To Blue Line (line), for MSKU1234565 (V1)
+  storage 2027-03-11  10.00
+  storage 2027-03-12  20.00
+  total due           30.00
+
+  Invoice INV-000420 of 2027-03-18
+  To North Quay (terminal), for MSKU1234565 (V1)
+  storage 2027-03-13   20.00
+  storage 2027-03-14   20.00
+  storage 2027-03-15   40.00
+  move M2              35.00
+  total due           115.00
+
+  """
+
+test "a rebill prints its documents and saves them, once" with scenarios {
+  with_tool(() => {
+    before = run_command("show ledger").stdout
+    expect run_command("rebill records ledger") == CommandResult { stdout: example_documents }
+    expect run_command("rebill records ledger") == CommandResult {}
+    expect run_command("show ledger") == CommandResult { stdout: "{before}\n{example_documents}" }
+  })
+}
+
+test "a dry run prints the same documents, and saves nothing" with scenarios {
+  with_tool(() => {
+    expect run_command("rebill records ledger --dry-run")
+      == CommandResult { stdout: example_documents }
+    expect scenarios.read_file_bytes("ledger") == example_ledger
+  })
+}
+
+test "relief is shown beside the scale's rate" with scenarios {
+  with_tool(() => {
+    expect run_command("statement appealed").stdout
+      .contains("2027-03-15  day 10      shipper   40.00   20.00  roll-1\n")
+    expect run_command("rebill appealed ledger").stdout.contains("""
+      storage 2027-03-15            40.00
+        relief for a ship's delay  -20.00
+      total due                     70.00
+      """)
+  })
+}
+
+test "a rebill reports a visit that's held back, and credits none of it" with scenarios {
+  with_tool(() => {
+    write_file("records", example_records.replace(`{"delay": "roll-1"`, `{"delay": "late-1"`))
+    expect run_command("rebill records ledger") == CommandResult {
+      exit_code: 1,
+      stderr: "rolled: V1 is held back: there's no ruling on roll-1\n",
+    }
+
+    expect scenarios.read_file_bytes("ledger") == example_ledger
+  })
+}
+
+test "a ledger that's missing or damaged is refused, and isn't replaced" with scenarios {
+  with_tool(() => {
+    expect run_command("rebill records x")
+      == refusal("there's no such ledger. A new one is a file that holds []")
+    expect scenarios.read_file("x") is none
+
+    damaged = example_ledger.replace(`"kind":"invoice"`, `"kind":"credit_note","credits":"1"`)
+    write_file("x", damaged)
+    expect run_command("rebill records x") == refusal(
+      "the ledger is refused: INV-000417 credits a line that isn't standing on an earlier invoice"
+        + " to that payer, for that visit"
+    )
+    expect scenarios.read_file_bytes("x") == damaged
+  })
+}
+
+test "if the output is lost, the exit code is 3 and the documents are in the ledger"
+    with scenarios {
+  with_tool(() => {
+    process = scenarios.start_command("rebill records ledger")
+    process.close_output()
+    expect process.wait_for_exit(1m) == 3
+    expect run_command("show ledger").stdout.ends_with(example_documents)
+  })
+}
+
+test "two commands at once act as if one ran after the other" with scenarios {
+  second = each("rebill records ledger", "rebill appealed ledger", "show ledger")
+  with_tool(() => check_concurrent("rebill records ledger", second, reads: ["show ledger"]))
+}
+
+test "whatever fails, the ledger is the old one or the new one" with scenarios {
+  with_tool(() => check_all_or_nothing("rebill records ledger", reads: ["show ledger"]))
 }

@@ -1,5 +1,6 @@
 // Lays out the library's results for people to read.
 import unicode
+import ./documents { Document, Item }
 import ./money { Price }
 import ./records { Visit }
 import ./statement { Statement }
@@ -41,4 +42,27 @@ pub fn statement_text(visit: Visit, account: Statement) -> Text {
 
   "{visit.id}: {visit.container}, shipped by {visit.shipper} with {visit.line}\n"
     + unicode.format_table(rows, [:left, :left, :left, :right, :right])
+}
+
+table item_text(item: Item) -> Text {
+  :storage(date)         => "storage {date}"
+  :move(id)              => "move {id}"
+  :lump_sum(description) => description
+}
+
+pub fn document_text(document: Document) -> Text {
+  var rows = List<List<Text>>()
+  for line in document.lines {
+    rows.push([item_text(line.item), line.price.text()])
+    if line.relief > 0 { rows.push(["  relief for a ship's delay", "-{line.relief}"]) }
+  }
+
+  rows.push([
+    if document.kind == :invoice { "total due" } else { "total credited" },
+    document.total().text(),
+  ])
+  against = if document.credits is some(invoice) { ", against {invoice}" } else { "" }
+  "{document.kind.title} {document.number} of {document.date}{against}\n"
+    + "To {document.payer.name} ({document.payer.party.name}), for {document.container} ({document.visit})\n"
+    + unicode.format_table(rows, [:left, :right])
 }
