@@ -1,0 +1,59 @@
+#!/bin/sh
+# Runs each command of the built program on a busy terminal's month, and on one very long stay.
+set -e
+
+# Writes records of $1 containers, each rolled for $2's fault and in the yard from $3 to the 17th.
+records() {
+  awk -v count="$1" -v cause="$2" -v gate_in="$3" 'BEGIN {
+    print "{\"terminal\":\"T\",\"as_of\":\"2027-03-31\",\"tariffs\":[{\"container_type\":\"40ft\","
+    print "\"from\":\"0000-01-01\",\"free_days\":5,"
+    print "\"scale\":[{\"from_day\":1,\"rate\":10},{\"from_day\":6,\"rate\":20}],"
+    print "\"moves\":{\"receive\":50,\"load\":120,\"shift\":35,\"inspect\":90}}],\"sailings\":["
+    print "{\"id\":\"A\",\"cutoff\":\"2027-03-08\",\"departs\":\"2027-03-10\"},"
+    print "{\"id\":\"B\",\"cutoff\":\"2027-03-15\",\"departs\":\"2027-03-17\"}],\"visits\":["
+    for (n = 1; n <= count; n++) {
+      printf "{\"id\":\"V%d\",\"container\":\"C%d\",\"container_type\":\"40ft\",", n, n
+      printf "\"shipper\":\"S\",\"line\":\"L\",\"sailing\":\"A\",\"booked\":\"%s\",", gate_in
+      printf "\"gate_in\":\"%s\",\"ready\":\"2027-03-04\",\"left\":\"2027-03-17\",", gate_in
+      printf "\"rolls\":[{\"id\":\"R%d\",\"date\":\"2027-03-10\",\"to\":\"B\"}]}", n
+      print (n < count ? "," : "],\"rulings\":[")
+    }
+    for (n = 1; n <= count; n++) {
+      printf "{\"delay\":\"R%d\",\"date\":\"2027-03-20\",\"cause\":\"%s\"}", n, cause
+      print (n < count ? "," : "]}")
+    }
+  }'
+}
+
+# Checks that $1 lines of the file out match the pattern $2.
+expect_lines() {
+  found=$(grep -c -- "$2" out || true)
+  [ "$found" = "$1" ] || { echo "expected $1 lines like '$2', but found $found"; exit 1; }
+}
+
+# Bills $1 containers that came in on $2 to their shipper, and then moves the roll to the line.
+# The roll's seven days come to $3.
+rebill_twice() {
+  records "$1" shipper "$2" > first.json
+  records "$1" line "$2" > second.json
+  echo '[]' > ledger.json
+
+  "$PROGRAM" rebill first.json ledger.json > out
+  expect_lines "$1" '^Invoice'
+
+  "$PROGRAM" rebill second.json ledger.json > out
+  expect_lines "$1" "^total credited  *$3\$"
+  expect_lines "$1" "^total due  *$3\$"
+
+  "$PROGRAM" rebill second.json ledger.json > out
+  expect_lines 0 .
+
+  "$PROGRAM" statement second.json > out
+  expect_lines $(($1 * 7)) ' line '
+
+  "$PROGRAM" show ledger.json > out
+  expect_lines $(($1 * 3)) '^total'
+}
+
+rebill_twice "${CONTAINERS:-50000}" 2027-03-03 120.00
+rebill_twice 1 "${LONG_AGO:-1927-03-03}" 140.00
