@@ -4,8 +4,10 @@ import ./blame { Party }
 import ./documents { Document, Kind, Line, Lines, Payer }
 import ./ledger { Billed, Charge, Ledger }
 import ./lists
+import ./money { Money }
 import ./records { Name, Visit }
 import ./statement { Statement, Undecided }
+import ./storage { Outcome }
 import ./yard { Yard }
 
 pub type Reason =
@@ -129,24 +131,16 @@ fn payer_of(party: Party, visit: Visit, terminal: Name) -> Payer {
   Payer { party, name }
 }
 
+spec fn share(party: Party, outcome: Outcome, amount: Money) -> Money {
+  if outcome == :charged(party) { amount } else { 0 }
+}
+
 // One charge for each day and move that's charged to a party, unless its price is nothing.
 fn charges(account: Statement, visit: Visit, terminal: Name) -> List<Charge> {
   claim every party: Party {
-    result.sum(charge => if charge.payer.party == party {
-      charge.line.price - charge.line.relief
-    } else {
-      0
-    })
-      == account.days.sum(day => if day.outcome == :charged(party) {
-        day.rate - day.relief
-      } else {
-        0
-      })
-        + account.moves.sum(priced => if priced.outcome == :charged(party) {
-          priced.price
-        } else {
-          0
-        })
+    result.sum(c => share(party, :charged(c.payer.party), c.line.price - c.line.relief))
+      == account.days.sum(day => share(party, day.outcome, day.rate - day.relief))
+        + account.moves.sum(priced => share(party, priced.outcome, priced.price))
   }
 
   var due = List<Charge>()

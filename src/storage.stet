@@ -27,6 +27,12 @@ pub data Day {
 pub data Unexplained { date: Date }
 
 pub fn outcome_of(cause: Cause) -> Outcome {
+  claim match result {
+    :charged(party) => party.name == cause.name
+    :waived => cause == :nobody
+    :free => false
+  }
+
   if cause.party() is some(party) { :charged(party) } else { :waived }
 }
 
@@ -39,6 +45,10 @@ pub fn Stay.delay_on(self, day: DayNumber, precedence: Precedence) -> Delay? {
 
 // Whether this is an extra day of a ship's delay, for which the container was ready on time.
 pub fn Stay.is_protected(self, day: Int) -> Bool {
+  claim result == any delay in @delays {
+    delay.protects_shipper and max(delay.first, @booked_departure + 1) <= day <= delay.last
+  }
+
   day > @booked_departure and blame.is_protected(@delays, day)
 }
 
