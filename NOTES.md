@@ -21,3 +21,47 @@
 5. Nobody is charged twice. After a rebill, each party's invoices less its credit notes are exactly
    what it owes, and rebilling again issues nothing.
 6. An issued document is never changed or lost, and no two have the same number.
+
+## Other rules
+Days and rates
+- The day of gate-in and the day that the container leaves both count, as do weekends and holidays.
+  One that's still in the yard is billed through `as_of`.
+- Free days are the first days of the stay, planned or extra. Waived days move the scale on too.
+- The tariff that's in force for the container's type at gate-in holds for the whole stay.
+- A scale that falls is refused. Amounts have two decimal places, one currency and no tax.
+
+Delays
+- The booked departure is the one that had been announced before the day of the booking. A roll
+  lasts until the new ship's departure as announced before the day of the roll. A change that's
+  announced on either day, or later, is a delay of its own, until the day of the next roll is over.
+- If a ship makes up time, its delay is shortened.
+- A hold covers the day that it's placed and the day that it's released.
+- A container is ready on time if, at the end of a cutoff day, it's in the yard, its papers are
+  complete and it has no hold. Any cutoff that was in force while it was booked on that ship will
+  do, and it then counts as on time for each later ship too.
+- A delay needs a ruling only if it covers an extra day, or a move names it.
+- The latest ruling on a delay stands. A ruling that blames a shipper for a sailing change is
+  refused.
+- Of two rulings, rolls, changes or moves on one day, the one that's listed later came later.
+
+Moves
+- A move that names a delay goes to that delay's cause, even on a free day.
+- Of the others, the first `receive` and the first `load` are the shipper's, and the rest go to
+  whoever answers for that day.
+
+Documents
+- A document is for one visit and one payer, and is dated `as_of`. The terminal gets invoices too.
+- A credit note cancels whole lines of one invoice. Lines that are still right aren't touched, and a
+  lump sum is always credited and replaced by the days and moves themselves.
+- Numbers go on from the ledger's highest `INV-` and `CN-`.
+- A visit that's in the ledger and not in the records is left alone.
+- A visit is also held back if it has a document dated after `as_of`, if a move names a delay that
+  isn't its own, if its container's days are invoiced under a visit that isn't in the records, or if
+  an invoice's total wouldn't fit in 63 bits of cents.
+
+Refusals
+- The whole run is refused for an unknown field, a repeated or unknown id, a visit with no tariff,
+  dates out of order, an event dated after `as_of`, or two visits of one container on the same day.
+  Sailing changes, rolls and holds share one set of ids.
+- A ledger that's missing is refused, and so is one that repeats a number or credits a line that
+  isn't standing.
