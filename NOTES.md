@@ -12,6 +12,10 @@
    default is shipper, terminal, line, nobody. So a day is waived only if no party caused it.
 4. **What if a delay has no ruling yet, or no delay explains an extra day?** We don't guess. That
    container is held back and reported, its invoices stand, and the others are billed.
+5. **Which days are extra, if the departure was brought forward and then put back?** We count from
+   the earliest day that the container was ever due to leave, whether it was moved to an earlier
+   ship or its own ship came early. But for the later delay, it would have left then. So that
+   delay's cause pays, even for days that the first booking would have cost the shipper.
 
 ## Rules that must always hold
 1. Each day in the yard is free, waived or charged to exactly one party.
@@ -34,7 +38,9 @@ Delays
 - The booked departure is the one that had been announced before the day of the booking. A roll
   lasts until the new ship's departure as announced before the day of the roll. A change that's
   announced on either day, or later, is a delay of its own, until the day of the next roll is over.
-- If a ship makes up time, its delay is shortened.
+- If a ship makes up time, or the container is moved to an earlier one, the delays so far are
+  shortened, and then the planned days. Days through the date of that change or roll stay as they
+  were, even if it names a departure that had passed.
 - A hold covers the day that it's placed and the day that it's released.
 - A container is ready on time if, at the end of a cutoff day, it's in the yard, its papers are
   complete and it has no hold. Any cutoff that was in force while it was booked on that ship will

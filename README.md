@@ -4,10 +4,10 @@ A library that rebills storage and handling when an export container misses its 
 small command that drives it. It gives each extra day and move to whoever caused it, and issues the
 credit notes and invoices that correct what was billed before.
 
-The shipper pays for the days through the booked departure. Each later day belongs to a delay: a
-sailing change, a roll or a customs hold. The terminal's ruling says who caused that, and where
-delays overlap, the precedence table picks one. A day that nobody caused is waived. NOTES.md has the
-finer rules, and the open questions.
+The shipper pays for the planned days, which end with the earliest departure that the container was
+ever due on. Each later day belongs to a delay: a sailing change, a roll or a customs hold. The
+terminal's ruling says who caused that, and where delays overlap, the precedence table picks one. A
+day that nobody caused is waived. NOTES.md has the finer rules, and the open questions.
 
 ## The command
 Build it with `stet build`, and try it on a container that met a late ship, a hold and a roll:

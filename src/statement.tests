@@ -55,11 +55,42 @@ test "however late the ship is, a shipper that met the cutoff pays the same" {
     == shipper_total(late_ship_then_own_roll(0, gate_in))
 }
 
+// Who pays for each day, from the 8th on.
+fn payers(given: Records) -> Text {
+  words = statement_of(given).days.filter(day => day.date >= march(8)).map(day => {
+    if day.outcome is :charged(party) { Text(party.name) } else { "-" }
+  })
+
+  words.join(" ")
+}
+
+// It's booked for the 17th and moved to the ship of the 10th, which then slips to the 16th.
+fn moved_to_earlier_ship(moved: Int, announced: Int) -> Records {
+  var given = on_schedule()
+  given.sailings[0].changes = [change("late", announced, 16)]
+  edit visit = given.visits[0]
+  visit.sailing = "B"
+  visit.left = march(16)
+  visit.rolls = [Roll { id: "R", date: march(moved), to: "A" }]
+  given.rulings = [ruling("late", :line)]
+  given
+}
+
+test "a ship's delay isn't the shipper's, even on days that its first booking would have had" {
+  expect payers(moved_to_earlier_ship(5, 9))
+    == "shipper shipper shipper line line line line line line"
+}
+
+test "a ship that was overdue isn't blamed for the days before the container was put on it" {
+  expect payers(moved_to_earlier_ship(13, 14))
+    == "shipper shipper shipper shipper shipper shipper line line line"
+}
+
 // The rest of this file is a slow model. It reads the records afresh for each day, and calls none
 // of the library.
 
 // Something that set the day on which the container was due to leave, or none if it had no ship.
-data Notice { id: Text, due: Date?, was_ready: Bool }
+data Notice { id: Text, date: Date, due: Date?, was_ready: Bool }
 
 fn met_cutoff(visit: Visit, cutoff: Date) -> Bool {
   visit.gate_in <= cutoff
@@ -74,7 +105,7 @@ fn notices(given: Records) -> List<Notice> {
   var found = List<Notice>(), was_ready = false
   for at, booking in bookings {
     sailing = given.sailings.first_where(sailing => sailing.id == booking.to) else {
-      found.push(Notice { id: booking.id, due: none, was_ready })
+      found.push(Notice { id: booking.id, date: booking.date, due: none, was_ready })
       continue
     }
 
@@ -88,9 +119,11 @@ fn notices(given: Records) -> List<Notice> {
       }
     }
 
-    found.push(Notice { id: booking.id, due, was_ready })
+    found.push(Notice { id: booking.id, date: booking.date, due, was_ready })
     if met_cutoff(visit, cutoff) or later.any(c => met_cutoff(visit, c.cutoff)) { was_ready = true }
-    for c in later { found.push(Notice { id: c.id, due: c.departs, was_ready }) }
+    for c in later {
+      found.push(Notice { id: c.id, date: c.announced, due: c.departs, was_ready })
+    }
   }
 
   found
@@ -103,14 +136,19 @@ fn ruled(given: Records, id: Str) -> Cause {
 
 // Who caused the container to be there that day, and whether it was ready and waiting for a ship.
 fn model_cause(given: Records, date: Date) -> (Cause, Bool) {
-  history = notices(given)
-  if history[0].due is some(booked) and date <= booked { return (:shipper, false) }
-
-  // The notice after which the container was never again due to leave before this day.
-  var blamed: Notice? = none
-  for notice in history {
-    if notice.due is some(due) and due < date { blamed = none } else { blamed = blamed else notice }
+  // The day is extra if the container was ever due to leave before it. The notice that's blamed is
+  // the one after which it never was again.
+  var is_extra = false, blamed: Notice? = none
+  for at, notice in notices(given) {
+    if (notice.due else date) >= date {
+      blamed = blamed else notice
+    } else if at == 0 or notice.date < date {
+      is_extra = true
+      blamed = none
+    }
   }
+
+  if not is_extra { return (:shipper, false) }
 
   var causes = given.visits[0].holds
     .filter(hold => hold.placed <= date <= (hold.released else date))

@@ -4,14 +4,16 @@ import ./blame { Cause, Delay, Party, Precedence }
 import ./money { Price }
 import ./tariff { Tariff }
 
-// The container was in the yard from `first` through `last`. The days through `booked_departure`
+// The container was in the yard from `first` through `last`. The days through `planned_departure`
 // are the ones that its shipper planned on, and any after that are extra.
 pub data Stay {
   first: DayNumber,
   last: DayNumber,
-  booked_departure: DayNumber,
+  planned_departure: DayNumber,
   delays: List<Delay>,
-} where first <= last
+}
+  where first <= last,
+    delays.all(delay => not delay.protects_shipper or delay.first > planned_departure)
 
 pub type Outcome = free | waived | charged(Party)
 
@@ -38,18 +40,17 @@ pub fn outcome_of(cause: Cause) -> Outcome {
 
 // The delay that an extra day belongs to, or none for a planned day.
 pub fn Stay.delay_on(self, day: DayNumber, precedence: Precedence) -> Delay? {
-  if day <= @booked_departure { return none }
+  if day <= @planned_departure { return none }
   blame.deciding_delay(@delays, day, precedence)
     else fail Unexplained { date: Date.from_day_number(day) }
 }
 
-// Whether this is an extra day of a ship's delay, for which the container was ready on time.
+// Whether this is a day of a ship's delay, for which the container was ready on time.
 pub fn Stay.is_protected(self, day: Int) -> Bool {
-  claim result == any delay in @delays {
-    delay.protects_shipper and max(delay.first, @booked_departure + 1) <= day <= delay.last
-  }
+  claim result
+    == any delay in @delays { delay.protects_shipper and delay.first <= day <= delay.last }
 
-  day > @booked_departure and blame.is_protected(@delays, day)
+  blame.is_protected(@delays, day)
 }
 
 spec fn Stay.protected_before(self, day: Int) -> Int {
@@ -63,7 +64,7 @@ spec fn Stay.protected_before(self, day: Int) -> Int {
 // The day is the party's if it's a planned day and the party is the shipper, or if the party caused
 // a delay that covers it.
 pub spec fn Stay.answers_for(self, party: Party, day: Int) -> Bool {
-  if day <= @booked_departure { return party == :shipper }
+  if day <= @planned_departure { return party == :shipper }
   any delay in @delays {
     delay.first <= day <= delay.last and delay.cause.party() == party
   }
@@ -71,7 +72,7 @@ pub spec fn Stay.answers_for(self, party: Party, day: Int) -> Bool {
 
 pub fn price_days(stay: Stay, tariff: Tariff, precedence: Precedence) -> List<Day> {
   claim fails == any day in stay.first..=stay.last {
-    day > stay.booked_departure and not stay.delays.any(delay => delay.covers(day))
+    day > stay.planned_departure and not stay.delays.any(delay => delay.covers(day))
   }
 
   claim if succeeds { result.size == stay.last - stay.first + 1 }
@@ -86,7 +87,7 @@ pub fn price_days(stay: Stay, tariff: Tariff, precedence: Precedence) -> List<Da
   // After the free days, the shipper pays for the planned ones, and the table decides the rest.
   claim if succeeds {
     every at in tariff.free_days..result.size {
-      if stay.first + at <= stay.booked_departure {
+      if stay.first + at <= stay.planned_departure {
         result[at].outcome == :charged(:shipper)
       } else {
         blame.deciding_delay(stay.delays, stay.first + at, precedence) is some(delay)

@@ -15,8 +15,8 @@ const rising = Tariff {
 }
 
 // Prices a stay that begins on day 1.
-fn priced(booked_departure: DayNumber, last: DayNumber, delays: [Delay]) -> Text {
-  stay = Stay { first: 1, last, booked_departure, delays: copy delays }
+fn priced(planned_departure: DayNumber, last: DayNumber, delays: [Delay]) -> Text {
+  stay = Stay { first: 1, last, planned_departure, delays: copy delays }
   words = price_days(stay, rising, default_precedence).map(day => match day.outcome {
     :free => "free"
     :waived => "waived"

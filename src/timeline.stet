@@ -15,14 +15,23 @@ const open_ended = Int.max_value()
 data Span { id: Name, first: Int, last: Int, is_ready_and_waiting: Bool }
 
 // Each sailing change and each roll moves the day that the container is due to leave, and the days
-// that it adds are its span. So these spans never overlap each other.
-type Waits { due: Int, spans: List<Span> = [] }
+// that it adds are its span. So these spans never overlap each other. `planned` is the earliest day
+// that it was ever due to leave, so a later ship that it gave up can't hide the next one's delay.
+type Waits { planned: DayNumber, due: Int, spans: List<Span> = [] }
 
-fn Waits.reschedule(edit self, id: Name, due: Int, was_ready: Bool) {
+fn Waits.reschedule(edit self, id: Name, date: Date, departs: Date?, was_ready: Bool) {
+  // The days that had already passed can't be given back, even if the new ship is overdue.
+  due = if departs is some(day) {
+    max(day.day_number(), min(@due, date.day_number()))
+  } else {
+    open_ended
+  }
+
   for edit span in @spans { span.last = min(span.last, due) }
   first = if @due == open_ended { open_ended } else { @due + 1 }
   @spans.push(Span { id, first, last: due, is_ready_and_waiting: was_ready })
   @due = due
+  @planned = min(@planned, due)
 }
 
 // A sailing as one container saw it: its dates when the container was put on it, and the changes
@@ -56,7 +65,7 @@ fn is_ready_on(visit: Visit, cutoff: Date) -> Bool {
 pub type Timeline {
   first: DayNumber,
   last: DayNumber,
-  booked_departure: DayNumber,
+  planned_departure: DayNumber,
   spans: List<Span>,
 }
 
@@ -65,19 +74,19 @@ pub fn Timeline.new(yard: Yard, visit: Visit) -> Timeline {
   as_of = yard.records.as_of
   rolls = visit.rolls.sorted_by(roll => roll.date)
   booking = leg_of(yard.sailing(visit.sailing), visit.booked, rolls.first()?.date else as_of)
-  var waits = Waits { due: booking.departs.day_number() }
+  var waits = Waits { planned: booking.departs.day_number(), due: booking.departs.day_number() }
 
   // Once a container has been ready on time, it stays so for each later ship.
   var was_ready = is_ready_for(visit, booking)
   waits.follow(booking, was_ready)
   for at, roll in rolls {
     sailing = roll.to else {
-      waits.reschedule(roll.id, open_ended, was_ready)
+      waits.reschedule(roll.id, roll.date, none, was_ready)
       continue
     }
 
     leg = leg_of(yard.sailing(sailing), roll.date, rolls.get(at + 1)?.date else as_of)
-    waits.reschedule(roll.id, leg.departs.day_number(), was_ready)
+    waits.reschedule(roll.id, roll.date, leg.departs, was_ready)
     was_ready = was_ready or is_ready_for(visit, leg)
     waits.follow(leg, was_ready)
   }
@@ -92,14 +101,14 @@ pub fn Timeline.new(yard: Yard, visit: Visit) -> Timeline {
   Timeline {
     first: visit.gate_in.day_number(),
     last: (visit.left else as_of).day_number(),
-    booked_departure: booking.departs.day_number(),
+    planned_departure: waits.planned,
     spans: waits.spans + holds,
   }
 }
 
 fn Waits.follow(edit self, leg: Leg, was_ready: Bool) {
   for change in leg.changes {
-    @reschedule(change.id, change.departs.day_number(), was_ready)
+    @reschedule(change.id, change.announced, change.departs, was_ready)
   }
 }
 
@@ -109,7 +118,7 @@ pub fn Timeline.has_delay(self, id: Str) -> Bool { @spans.any(span => span.id ==
 pub fn Timeline.stay(self, yard: Yard) -> Stay {
   var delays = List<Delay>()
   for span in @spans {
-    first = max(span.first, max(@first, @booked_departure + 1))
+    first = max(span.first, max(@first, @planned_departure + 1))
     last = min(span.last, @last)
     if first > last { continue }
 
@@ -118,5 +127,5 @@ pub fn Timeline.stay(self, yard: Yard) -> Stay {
     delays.push(Delay { id: span.id, first, last, cause, protects_shipper })
   }
 
-  Stay { first: @first, last: @last, booked_departure: @booked_departure, delays }
+  Stay { first: @first, last: @last, planned_departure: @planned_departure, delays }
 }

@@ -84,7 +84,7 @@ test "a cutoff that's brought forward doesn't make a shipper late" {
   given.visits[0].ready = march(8)
   given.sailings[0].changes = [change("early", 4, 7)]
   given.visits[0].rolls = [roll("R", 7, "B")]
-  expect delays_in(given) == "R 11-17*"
+  expect delays_in(given) == "R 8-17*"
 }
 
 test "a shipper that missed one ship can be on time for the next" {
