@@ -120,6 +120,28 @@ fn balance(history: [Document], party: Party) -> Money {
   })
 }
 
+// Checks that a visit's documents leave each party with just what the statement charges it.
+fn check_settled(history: [Document], account: Statement) {
+  var owed = List<(Party, Line)>()
+  for day in account.days {
+    if day.outcome is :charged(party) and day.rate > 0 {
+      owed.push((party, Line { item: :storage(day.date), price: day.rate, relief: day.relief }))
+    }
+  }
+
+  for priced in account.moves {
+    if priced.outcome is :charged(party) {
+      owed.push((party, Line { item: :move(priced.move.id), price: priced.price }))
+    }
+  }
+
+  for (party, line) in owed { expect times_charged(history, party, line) == 1 }
+  for party in Party.all {
+    expect balance(history, party)
+      == owed.filter(each => each.0 == party).sum(each => each.1.price - each.1.relief)
+  }
+}
+
 type Revisions = List<Story> where it.size <= 4
 
 test "however the records were revised, each party is left with just its own days and moves" (
@@ -129,31 +151,18 @@ test "however the records were revised, each party is left with just its own day
   for story in revisions {
     checked = Yard(story.records())
     run = rebill(edit books, checked)
-    account = Statement(checked, checked.records.visits[0]) catch _ {
-      expect run.issued.is_empty() and run.held_back.size == 1
-      continue
-    }
-
-    var owed = List<(Party, Line)>()
-    for day in account.days {
-      if day.outcome is :charged(party) {
-        owed.push((party, Line { item: :storage(day.date), price: day.rate, relief: day.relief }))
+    for visit in checked.records.visits {
+      is_held = run.held_back.any(held => held.visit == visit.id)
+      account = Statement(checked, visit) catch _ {
+        expect is_held and run.issued.all(document => document.visit != visit.id)
+        continue
       }
-    }
 
-    for priced in account.moves {
-      if priced.outcome is :charged(party) {
-        owed.push((party, Line { item: :move(priced.move.id), price: priced.price }))
-      }
-    }
-
-    for (party, line) in owed { expect times_charged(books.documents, party, line) == 1 }
-    for party in Party.all {
-      expect balance(books.documents, party)
-        == owed.filter(each => each.0 == party).sum(each => each.1.price - each.1.relief)
+      expect not is_held
+      check_settled(books.documents.filter(document => document.visit == visit.id), account)
     }
 
     books = Ledger.from_json(books.to_json())
-    expect rebill(edit books, checked) == Run {}
+    expect rebill(edit books, checked) == Run { held_back: run.held_back }
   }
 }

@@ -1,13 +1,14 @@
 import ./blame { Cause }
 import ./money { Money }
-import ./records { Hold, Move, Records, Roll, Sailing }
+import ./records { Hold, Move, Name, Records, Roll, Sailing }
 import ./samples { change, march, on_schedule, ruling }
 import ./storage { Outcome }
-import ./stories { Story }
+import ./stories { Few, ShipCause, Story }
+import ./tariff { Tariff }
 
-fn statement_of(given: Records) -> Statement {
+fn statement_of(given: Records, at: Int = 0) -> Statement {
   checked = Yard(given)
-  Statement(checked, checked.records.visits[0])
+  Statement(checked, checked.records.visits[at])
 }
 
 test "a visit isn't billed on a guess" {
@@ -24,8 +25,8 @@ test "a visit isn't billed on a guess" {
   expect statement_of(given) fails Undecided.foreign_delay("M", "C late")
 }
 
-fn shipper_total(given: Records) -> Money {
-  found = statement_of(given)
+fn shipper_total(given: Records, at: Int = 0) -> Money {
+  found = statement_of(given, at)
   found.days.filter(day => day.outcome == :charged(:shipper)).sum(day => day.rate - day.relief)
     + found.moves.filter(move => move.outcome == :charged(:shipper)).sum(move => move.price)
 }
@@ -56,8 +57,8 @@ test "however late the ship is, a shipper that met the cutoff pays the same" {
 }
 
 // Who pays for each day, from the 8th on.
-fn payers(given: Records) -> Text {
-  words = statement_of(given).days.filter(day => day.date >= march(8)).map(day => {
+fn payers(given: Records, at: Int = 0) -> Text {
+  words = statement_of(given, at).days.filter(day => day.date >= march(8)).map(day => {
     if day.outcome is :charged(party) { Text(party.name) } else { "-" }
   })
 
@@ -86,6 +87,62 @@ test "a ship that was overdue isn't blamed for the days before the container was
     == "shipper shipper shipper shipper shipper shipper line line line"
 }
 
+test "one sailing change is a delay for those who were on the ship, and protects those who were ready" {
+  var given = on_schedule()
+  given.sailings[0].changes = [change("late", 9, 13)]
+  waiting = Visit {
+    ..given.visits[0],
+    left: march(13),
+    holds: [Hold { id: "H1", placed: march(12) }],
+  }
+
+  given.visits = [
+    waiting,
+    Visit {
+      ..waiting,
+      id: "V2",
+      container: "C2",
+      ready: none,
+      holds: [Hold { id: "H2", placed: march(12) }],
+    },
+    Visit { ..waiting, id: "V3", container: "C3", booked: march(10), holds: [] },
+  ]
+  given.rulings = [ruling("late", :line), ruling("H1", :shipper), ruling("H2", :shipper)]
+  expect payers(given, 0) == "shipper shipper shipper line line line"
+  expect payers(given, 1) == "shipper shipper shipper line shipper shipper"
+  expect payers(given, 2) == "shipper shipper shipper shipper shipper shipper"
+}
+
+// This is rule 3 from the shipper's side. It compares two bills, and doesn't ask whose day is
+// whose.
+test "a ready shipper pays no more if its ship slips, whatever happened before" (
+  story: Story,
+  days_late: Few,
+  cause: ShipCause,
+) {
+  given = story.records()
+  for at, visit in given.visits {
+    ship: Name? = if visit.rolls.last() is some(roll) { roll.to } else { visit.sailing }
+    sailing_at = given.sailings.find_where(sailing => sailing.id == ship) else continue
+    left = visit.left else continue
+    is_last_news = given.sailings[sailing_at].changes.all(each => each.announced <= left)
+      and visit.rolls.all(roll => roll.date <= left)
+    if story.shipments[at].overstays or not is_last_news { continue }
+    if not notices(given, visit).any(notice => notice.was_ready) { continue }
+
+    on_time = shipper_total(given, at) catch _ { continue }
+    day = left.day_number() - march(0).day_number()
+    var slipped = Records { ..given, as_of: march(80) }
+    slipped.sailings[sailing_at].changes.push(change("slip", day, day + days_late))
+    slipped.rulings.push(ruling("slip", cause))
+    slipped.visits[at].left = march(day + days_late)
+    expect shipper_total(slipped, at) <= on_time
+
+    // If it had stayed past its ship, the slip would take over some of those days.
+    if notices(given, visit).last()?.due == left { expect shipper_total(slipped, at) == on_time }
+  }
+}
+
 // The rest of this file is a slow model. It reads the records afresh for each day, and calls none
 // of the library.
 
@@ -98,9 +155,8 @@ fn met_cutoff(visit: Visit, cutoff: Date) -> Bool {
     and visit.holds.all(hold => hold.placed > cutoff or (hold.released else march(999)) <= cutoff)
 }
 
-// The first notice is the booking. A story lists its rolls and changes in order of date.
-fn notices(given: Records) -> List<Notice> {
-  visit = given.visits[0]
+// The first notice is the booking. A story lists its rolls in order of date.
+fn notices(given: Records, visit: Visit) -> List<Notice> {
   bookings = [Roll { id: "booking", date: visit.booked, to: visit.sailing }] + visit.rolls
   var found = List<Notice>(), was_ready = false
   for at, booking in bookings {
@@ -110,7 +166,7 @@ fn notices(given: Records) -> List<Notice> {
     }
 
     var due = sailing.departs, cutoff = sailing.cutoff, later = List<records.SailingChange>()
-    for each_change in sailing.changes {
+    for each_change in sailing.changes.sorted_by(c => c.announced) {
       if each_change.announced < booking.date {
         due = each_change.departs
         cutoff = each_change.cutoff
@@ -135,11 +191,11 @@ fn ruled(given: Records, id: Str) -> Cause {
 }
 
 // Who caused the container to be there that day, and whether it was ready and waiting for a ship.
-fn model_cause(given: Records, date: Date) -> (Cause, Bool) {
+fn model_cause(given: Records, visit: Visit, date: Date) -> (Cause, Bool) {
   // The day is extra if the container was ever due to leave before it. The notice that's blamed is
   // the one after which it never was again.
   var is_extra = false, blamed: Notice? = none
-  for at, notice in notices(given) {
+  for at, notice in notices(given, visit) {
     if (notice.due else date) >= date {
       blamed = blamed else notice
     } else if at == 0 or notice.date < date {
@@ -150,7 +206,7 @@ fn model_cause(given: Records, date: Date) -> (Cause, Bool) {
 
   if not is_extra { return (:shipper, false) }
 
-  var causes = given.visits[0].holds
+  var causes = visit.holds
     .filter(hold => hold.placed <= date <= (hold.released else date))
     .map(hold => ruled(given, hold.id))
   var is_protected = false
@@ -177,26 +233,41 @@ table model_outcome(cause: Cause) -> Outcome {
   :nobody   => :waived
 }
 
-fn model_rate(days_past_free: Int) -> Money {
-  match days_past_free {
-    1..=5 => 10
-    6..=10 => 20
-    11..=999 => 40
-    else => 0
+fn model_tariff(given: Records, visit: Visit) -> Tariff {
+  for date in march(1).through(visit.gate_in).reversed() {
+    for terms in given.tariffs {
+      if terms.from == date and terms.container_type == visit.container_type { return terms }
+    }
   }
+
+  panic("a story has a tariff for each visit")
+}
+
+fn model_rate(terms: Tariff, days_past_free: Int) -> Money {
+  var rate: Money = 0
+  for tier in terms.scale {
+    if tier.from_day <= days_past_free { rate = tier.rate }
+  }
+
+  rate
 }
 
 // For each day and then each move: its date, its outcome, its price and the relief on it.
-fn model(given: Records) -> List<(Date, Outcome, Money, Money)> {
-  visit = given.visits[0]
+fn model(given: Records, visit: Visit) -> List<(Date, Outcome, Money, Money)> {
+  terms = model_tariff(given, visit)
   var rows = List<(Date, Outcome, Money, Money)>()
-  var clock = -given.tariffs[0].free_days, clock_without_ship_delays = clock
+  var clock = -terms.free_days, clock_without_ship_delays = clock
   for date in visit.gate_in.through(visit.left else given.as_of) {
-    (cause, is_protected) = model_cause(given, date)
+    (cause, is_protected) = model_cause(given, visit, date)
     clock += 1
     if not is_protected { clock_without_ship_delays += 1 }
-    rate = model_rate(clock)
-    relief: Money = if cause == :shipper { rate - model_rate(clock_without_ship_delays) } else { 0 }
+    rate = model_rate(terms, clock)
+    relief: Money = if cause == :shipper {
+      rate - model_rate(terms, clock_without_ship_delays)
+    } else {
+      0
+    }
+
     rows.push((date, if clock <= 0 { :free } else { model_outcome(cause) }, rate, relief))
   }
 
@@ -207,14 +278,14 @@ fn model(given: Records) -> List<(Date, Outcome, Money, Money)> {
     } else if move.kind is :receive | :load and not is_repeat {
       :shipper
     } else {
-      model_cause(given, move.date).0
+      model_cause(given, visit, move.date).0
     }
 
     price: Money = match move.kind {
-      :receive => 50
-      :load => 120
-      :shift => 35
-      :inspect => 90
+      :receive => terms.moves.receive
+      :load => terms.moves.load
+      :shift => terms.moves.shift
+      :inspect => terms.moves.inspect
     }
 
     rows.push((move.date, model_outcome(cause), price, 0))
@@ -223,16 +294,18 @@ fn model(given: Records) -> List<(Date, Outcome, Money, Money)> {
   rows
 }
 
-test "a statement agrees with the model" (story: Story) {
+test "each container's statement agrees with the model" (story: Story) {
   given = story.records()
-  expected = model(given) catch e {
-    expect statement_of(given) fails Undecided.unexplained(e.date)
-    return
-  }
+  for at, visit in given.visits {
+    expected = model(given, visit) catch e {
+      expect statement_of(given, at) fails Undecided.unexplained(e.date)
+      continue
+    }
 
-  actual = statement_of(given)
-  days: List<(Date, Outcome, Money, Money)> =
-    actual.days.map(day => (day.date, day.outcome, Money(day.rate), Money(day.relief)))
-  moves = actual.moves.map(m => (m.move.date, m.outcome, Money(m.price), Money.units(0)))
-  expect days + moves == expected
+    actual = statement_of(given, at)
+    days: List<(Date, Outcome, Money, Money)> =
+      actual.days.map(day => (day.date, day.outcome, Money(day.rate), Money(day.relief)))
+    moves = actual.moves.map(m => (m.move.date, m.outcome, Money(m.price), Money.units(0)))
+    expect days + moves == expected
+  }
 }
