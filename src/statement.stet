@@ -26,6 +26,39 @@ pub Undecided is Shown {
 
 // The visit has to be one of the yard's.
 pub fn Statement.new(yard: Yard, visit: Visit) -> Statement {
+  // It has each day from the visit's gate-in until it left, at the rate of the visit's tariff for
+  // that day of the stay.
+  claim if succeeds {
+    result.days.size
+      == (visit.left else yard.records.as_of).day_number() - visit.gate_in.day_number() + 1
+  }
+
+  claim if succeeds {
+    every at, day in result.days {
+      day.date.day_number() == visit.gate_in.day_number() + at
+        and day.rate == yard.tariff(visit).daily_rate(at + 1)
+        and (day.outcome == :free) == (at < yard.tariff(visit).free_days)
+    }
+  }
+
+  // It has each of the visit's moves once, at that tariff's price.
+  claim if succeeds {
+    is_permutation(result.moves.map(priced => priced.move), visit.moves)
+  }
+
+  claim if succeeds {
+    every priced in result.moves {
+      priced.price == yard.tariff(visit).move_price(priced.move.kind)
+    }
+  }
+
+  // Who pays is decided from this visit's delays, by the terminal's precedence table.
+  claim if succeeds {
+    own = Timeline(yard, visit).stay(yard)
+    result.days == storage.price_days(own, yard.tariff(visit), yard.records.precedence)
+      and result.moves == handling.price_moves(visit.moves, own, yard.tariff(visit), yard)
+  }
+
   history = Timeline(yard, visit)
   for move in visit.moves {
     if move.delay is some(id) and not history.has_delay(id) {

@@ -58,14 +58,30 @@ pub fn Yard.sailing(self, id: Str) -> read Sailing {
 
 // The visit has to be one of this yard's.
 pub fn Yard.tariff(self, visit: Visit) -> Tariff {
+  claim is_in_force(result, @records.tariffs, visit)
+
   find_tariff(@records.tariffs, visit) else panic("Yard.new checked that each visit has a tariff")
 }
 
 // Returns none if there's no ruling on the delay yet.
 pub fn Yard.cause(self, delay: Str) -> Cause? { @causes.get(delay) }
 
+spec fn has_started(tariff: Tariff, visit: Visit) -> Bool {
+  tariff.container_type == visit.container_type and tariff.from <= visit.gate_in
+}
+
+// It's the latest of the tariffs for the container's type that had started by its gate-in.
+pub spec fn is_in_force(tariff: Tariff, tariffs: [Tariff], visit: Visit) -> Bool {
+  tariffs.has(tariff) and has_started(tariff, visit) and every other in tariffs {
+    if has_started(other, visit) { other.from <= tariff.from }
+  }
+}
+
 // The tariff at gate-in holds for the whole stay, so that a roll can't move it to a dearer one.
 fn find_tariff(tariffs: [Tariff], visit: Visit) -> Tariff? {
+  claim (result is none) == not tariffs.any(tariff => has_started(tariff, visit))
+  claim if result is some(found) { is_in_force(found, tariffs, visit) }
+
   tariffs
     .filter(
       tariff => tariff.container_type == visit.container_type and tariff.from <= visit.gate_in
