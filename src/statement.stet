@@ -2,6 +2,7 @@
 import time { Date }
 import ./handling { PricedMove }
 import ./records { Visit }
+import ./schedule { Schedule }
 import ./storage { Day, Unexplained }
 import ./timeline { Timeline, Unruled }
 import ./yard { Yard }
@@ -57,6 +58,24 @@ pub fn Statement.new(yard: Yard, visit: Visit) -> Statement {
     own = Timeline(yard, visit).stay(yard)
     result.days == storage.price_days(own, yard.tariff(visit), yard.records.precedence)
       and result.moves == handling.price_moves(visit.moves, own, yard.tariff(visit), yard)
+  }
+
+  // Nobody pays for a day that they didn't cause.
+  claim if succeeds {
+    every day in result.days {
+      if day.outcome is :charged(party) {
+        timeline.answers_for(party, day.date.day_number(), Schedule(yard, visit), visit.holds, yard)
+      }
+    }
+  }
+
+  // A ready shipper pays for no day of a ship's delay, whichever ship it was first booked on.
+  claim if succeeds {
+    every day in result.days {
+      if Schedule(yard, visit).waits_for_ship(yard, day.date.day_number()) {
+        day.outcome != :charged(:shipper)
+      }
+    }
   }
 
   history = Timeline(yard, visit)

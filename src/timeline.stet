@@ -1,7 +1,8 @@
-// Works out a container's delays from its booking, its rolls, its ships' changes and its holds.
-import time { Date, DayNumber }
-import ./blame { Delay }
-import ./records { Name, Sailing, SailingChange, Visit }
+// Works out a container's delays from its schedule and its holds.
+import time { DayNumber }
+import ./blame { Delay, Party }
+import ./records { Hold, Name, Visit }
+import ./schedule { Schedule }
 import ./storage { Stay }
 import ./yard { Yard }
 
@@ -14,52 +15,56 @@ const open_ended = Int.max_value()
 // A delay, before its ruling is looked up. It has no days if `last` is before `first`.
 data Span { id: Name, first: Int, last: Int, is_ready_and_waiting: Bool }
 
+spec fn Span.covers(self, day: Int) -> Bool { @first <= day <= @last }
+
 // Each sailing change and each roll moves the day that the container is due to leave, and the days
-// that it adds are its span. So these spans never overlap each other. `planned` is the earliest day
-// that it was ever due to leave, so a later ship that it gave up can't hide the next one's delay.
-type Waits { planned: DayNumber, due: Int, spans: List<Span> = [] }
+// that it adds are its span. `planned` is the earliest day that the container was ever due to
+// leave, so a later ship that it gave up can't hide the next one's delay.
+data Waits { planned: DayNumber, spans: List<Span> }
 
-fn Waits.reschedule(edit self, id: Name, date: Date, departs: Date?, was_ready: Bool) {
-  // The days that had already passed can't be given back, even if the new ship is overdue.
-  due = if departs is some(day) {
-    max(day.day_number(), min(@due, date.day_number()))
-  } else {
-    open_ended
+fn Waits.new(plan: Schedule) -> Waits {
+  claim every day: DayNumber { (day > result.planned) == plan.is_extra(day) }
+  claim result.spans.size == plan.notices.size
+  claim every at, span in result.spans {
+    span.id == plan.notices[at].id and span.is_ready_and_waiting == plan.notices[at].was_ready
   }
 
-  for edit span in @spans { span.last = min(span.last, due) }
-  first = if @due == open_ended { open_ended } else { @due + 1 }
-  @spans.push(Span { id, first, last: due, is_ready_and_waiting: was_ready })
-  @due = due
-  @planned = min(@planned, due)
-}
-
-// A sailing as one container saw it: its dates when the container was put on it, and the changes
-// from then until the container was taken off.
-data Leg { cutoff: Date, departs: Date, changes: List<SailingChange> }
-
-fn leg_of(sailing: Sailing, from: Date, until: Date) -> Leg {
-  changes = sailing.changes.sorted_by(change => change.announced)
-  known = changes.last_where(change => change.announced < from)
-  Leg {
-    cutoff: known?.cutoff else sailing.cutoff,
-    departs: known?.departs else sailing.departs,
-    changes: changes.filter(change => from <= change.announced <= until),
+  claim every at, span in result.spans {
+    every day: DayNumber { span.covers(day) == plan.adds_day(at, day) }
   }
-}
 
-// Meeting any cutoff that was announced counts, so that a change can't make a shipper late.
-fn is_ready_for(visit: Visit, leg: Leg) -> Bool {
-  is_ready_on(visit, leg.cutoff) or leg.changes.any(change => is_ready_on(visit, change.cutoff))
-}
+  var planned = plan.booked, due: Int = plan.booked, spans = List<Span>()
+  for done, notice in plan.notices {
+    invariant spans.size == done
+    invariant every day: DayNumber { (due < day) == plan.was_due_before(done, day) }
+    invariant every day: DayNumber {
+      (planned < day) == any count in 0..=done { plan.was_due_before(count, day) }
+    }
 
-fn is_ready_on(visit: Visit, cutoff: Date) -> Bool {
-  ready = visit.ready else return false
-  is_held = visit.holds.any(hold => {
-    hold.placed <= cutoff and not (hold.released is some(released) and released <= cutoff)
-  })
+    invariant every at, span in spans {
+      span.id == plan.notices[at].id and span.is_ready_and_waiting == plan.notices[at].was_ready
+    }
 
-  visit.gate_in <= cutoff and ready <= cutoff and not is_held
+    invariant every at, span in spans {
+      every day: DayNumber { (span.first <= day) == plan.was_due_before(at, day) }
+    }
+
+    invariant every at, span in spans {
+      every day: DayNumber {
+        (day <= span.last) == every count in at + 1..=done { not plan.was_due_before(count, day) }
+      }
+    }
+
+    first = if due == open_ended { open_ended } else { due + 1 }
+
+    // The days that had already passed can't be given back, even if the new ship is overdue.
+    due = if notice.departs is some(day) { max(day, min(due, notice.date)) } else { open_ended }
+    planned = min(planned, due)
+    for edit span in spans { span.last = min(span.last, due) }
+    spans.push(Span { id: notice.id, first, last: due, is_ready_and_waiting: notice.was_ready })
+  }
+
+  Waits { planned, spans }
 }
 
 pub type Timeline {
@@ -71,26 +76,7 @@ pub type Timeline {
 
 // The visit has to be one of the yard's.
 pub fn Timeline.new(yard: Yard, visit: Visit) -> Timeline {
-  as_of = yard.records.as_of
-  rolls = visit.rolls.sorted_by(roll => roll.date)
-  booking = leg_of(yard.sailing(visit.sailing), visit.booked, rolls.first()?.date else as_of)
-  var waits = Waits { planned: booking.departs.day_number(), due: booking.departs.day_number() }
-
-  // Once a container has been ready on time, it stays so for each later ship.
-  var was_ready = is_ready_for(visit, booking)
-  waits.follow(booking, was_ready)
-  for at, roll in rolls {
-    sailing = roll.to else {
-      waits.reschedule(roll.id, roll.date, none, was_ready)
-      continue
-    }
-
-    leg = leg_of(yard.sailing(sailing), roll.date, rolls.get(at + 1)?.date else as_of)
-    waits.reschedule(roll.id, roll.date, leg.departs, was_ready)
-    was_ready = was_ready or is_ready_for(visit, leg)
-    waits.follow(leg, was_ready)
-  }
-
+  waits = Waits(Schedule(yard, visit))
   holds = visit.holds.map(hold => Span {
     id: hold.id,
     first: hold.placed.day_number(),
@@ -100,15 +86,9 @@ pub fn Timeline.new(yard: Yard, visit: Visit) -> Timeline {
 
   Timeline {
     first: visit.gate_in.day_number(),
-    last: (visit.left else as_of).day_number(),
+    last: (visit.left else yard.records.as_of).day_number(),
     planned_departure: waits.planned,
     spans: waits.spans + holds,
-  }
-}
-
-fn Waits.follow(edit self, leg: Leg, was_ready: Bool) {
-  for change in leg.changes {
-    @reschedule(change.id, change.announced, change.departs, was_ready)
   }
 }
 
@@ -116,8 +96,48 @@ pub fn Timeline.has_delay(self, id: Str) -> Bool { @spans.any(span => span.id ==
 
 // Only the delays that cover one of the container's extra days need a ruling.
 pub fn Timeline.stay(self, yard: Yard) -> Stay {
+  claim if succeeds {
+    result.first == @first
+      and result.last == @last
+      and result.planned_departure == @planned_departure
+  }
+
+  claim if succeeds {
+    every delay in result.delays {
+      any span in @spans {
+        span.first <= delay.first and delay.last <= span.last and yard.cause(span.id) == delay.cause
+      }
+    }
+  }
+
+  claim if succeeds {
+    every span in @spans {
+      every day in max(@first, @planned_departure + 1)..=@last {
+        if span.covers(day) and span.is_ready_and_waiting and yard.cause(span.id) != :shipper {
+          result.is_protected(day)
+        }
+      }
+    }
+  }
+
   var delays = List<Delay>()
-  for span in @spans {
+  for done, span in @spans {
+    invariant every delay in delays {
+      any each in @spans {
+        each.first <= delay.first and delay.last <= each.last and yard.cause(each.id) == delay.cause
+      }
+    }
+
+    invariant every at in 0..done {
+      every day in max(@first, @planned_departure + 1)..=@last {
+        if @spans[at].covers(day)
+            and @spans[at].is_ready_and_waiting
+            and yard.cause(@spans[at].id) != :shipper {
+          any delay in delays { delay.protects_shipper and delay.first <= day <= delay.last }
+        }
+      }
+    }
+
     first = max(span.first, max(@first, @planned_departure + 1))
     last = min(span.last, @last)
     if first > last { continue }
@@ -128,4 +148,25 @@ pub fn Timeline.stay(self, yard: Yard) -> Stay {
   }
 
   Stay { first: @first, last: @last, planned_departure: @planned_departure, delays }
+}
+
+spec fn is_held(hold: Hold, day: Int) -> Bool {
+  hold.placed.day_number() <= day
+    and not (hold.released is some(released) and released.day_number() < day)
+}
+
+spec fn is_ruled_against(party: Party, delay: Str, yard: Yard) -> Bool {
+  yard.cause(delay) is some(cause) and cause.party() == party
+}
+
+// A planned day is the shipper's. An extra one can only be the party's if it's ruled to have caused
+// the notice that added that day, or a hold that covers it.
+pub spec fn answers_for(party: Party, day: Int, plan: Schedule, holds: [Hold], yard: Yard) -> Bool {
+  if not plan.is_extra(day) { return party == :shipper }
+  (any at, notice in plan.notices {
+    plan.adds_day(at, day) and is_ruled_against(party, notice.id, yard)
+  })
+    or any hold in holds {
+      is_held(hold, day) and is_ruled_against(party, hold.id, yard)
+    }
 }

@@ -1,0 +1,100 @@
+// Lists what one container was told about its departure, from its rolls and its ships' changes.
+import time { Date, DayNumber }
+import ./records { Name, Sailing, SailingChange, Visit }
+import ./yard { Yard }
+
+// A roll or a sailing change. `departs` is none if it left the container with no ship.
+pub data Notice { id: Name, date: DayNumber, departs: DayNumber?, was_ready: Bool }
+
+// `booked` is the departure that the container was first booked for. The notices are in order.
+pub data Schedule { booked: DayNumber, notices: List<Notice> }
+
+// The visit has to be one of the yard's.
+pub fn Schedule.new(yard: Yard, visit: Visit) -> Schedule {
+  as_of = yard.records.as_of
+  rolls = visit.rolls.sorted_by(roll => roll.date)
+  booking = leg_of(yard.sailing(visit.sailing), visit.booked, rolls.first()?.date else as_of)
+
+  // Once a container has been ready on time, it stays so for each later ship.
+  var was_ready = is_ready_for(visit, booking)
+  var notices = booking.notices(was_ready)
+  for at, roll in rolls {
+    sailing = roll.to else {
+      notices.push(Notice(roll.id, roll.date, none, was_ready))
+      continue
+    }
+
+    leg = leg_of(yard.sailing(sailing), roll.date, rolls.get(at + 1)?.date else as_of)
+    notices.push(Notice(roll.id, roll.date, leg.departs, was_ready))
+    was_ready = was_ready or is_ready_for(visit, leg)
+    notices.append(leg.notices(was_ready))
+  }
+
+  Schedule { booked: booking.departs.day_number(), notices }
+}
+
+fn Notice.new(id: Name, date: Date, departs: Date?, was_ready: Bool) -> Notice {
+  Notice { id, date: date.day_number(), departs: departs?.day_number(), was_ready }
+}
+
+// A sailing as one container saw it: its dates when the container was put on it, and the changes
+// from then until the container was taken off.
+data Leg { cutoff: Date, departs: Date, changes: List<SailingChange> }
+
+fn leg_of(sailing: Sailing, from: Date, until: Date) -> Leg {
+  changes = sailing.changes.sorted_by(change => change.announced)
+  known = changes.last_where(change => change.announced < from)
+  Leg {
+    cutoff: known?.cutoff else sailing.cutoff,
+    departs: known?.departs else sailing.departs,
+    changes: changes.filter(change => from <= change.announced <= until),
+  }
+}
+
+fn Leg.notices(self, was_ready: Bool) -> List<Notice> {
+  @changes.map(change => Notice(change.id, change.announced, change.departs, was_ready))
+}
+
+// Meeting any cutoff that was announced counts, so that a change can't make a shipper late.
+fn is_ready_for(visit: Visit, leg: Leg) -> Bool {
+  is_ready_on(visit, leg.cutoff) or leg.changes.any(change => is_ready_on(visit, change.cutoff))
+}
+
+fn is_ready_on(visit: Visit, cutoff: Date) -> Bool {
+  ready = visit.ready else return false
+  is_held = visit.holds.any(hold => {
+    hold.placed <= cutoff and not (hold.released is some(released) and released <= cutoff)
+  })
+
+  visit.gate_in <= cutoff and ready <= cutoff and not is_held
+}
+
+// Whether the first `count` notices had the container due to leave before this day. A notice can't
+// give back a day that had already come.
+pub spec fn Schedule.was_due_before(self, count: Int, day: Int) -> Bool {
+  decreases max(count, 0)
+
+  notice = @notices.get(count - 1) else return @booked < day
+  notice.departs is some(departs)
+    and departs < day
+    and (notice.date < day or @was_due_before(count - 1, day))
+}
+
+// A day is extra if the container was ever due to leave before it.
+pub spec fn Schedule.is_extra(self, day: Int) -> Bool {
+  any count in 0..=@notices.size { @was_due_before(count, day) }
+}
+
+// The container was due to be gone by this day until the notice at `at`, and never was again.
+pub spec fn Schedule.adds_day(self, at: Int, day: Int) -> Bool {
+  @was_due_before(at, day)
+    and every count in at + 1..=@notices.size { not @was_due_before(count, day) }
+}
+
+// On this day a container that had been ready on time was waiting because of a sailing change, or a
+// roll that its shipper didn't cause.
+pub spec fn Schedule.waits_for_ship(self, yard: Yard, day: Int) -> Bool {
+  any at, notice in @notices {
+    @adds_day(at, day) and notice.was_ready and yard.cause(notice.id) != :shipper
+  }
+}
