@@ -16,6 +16,11 @@
    the earliest day that the container was ever due to leave, whether it was moved to an earlier
    ship or its own ship came early. But for the later delay, it would have left then. So that
    delay's cause pays, even for days that the first booking would have cost the shipper.
+6. **Is a lump sum under another visit of the same container for this one?** It doesn't say, so we
+   hold this visit back if the dates allow it, and likewise for a move whose id both visits use.
+   That can hold back a container that really came back soon. To release it, put the other visit in
+   the records too, or correct the id. If an invoice has both the visit and the container wrong,
+   nothing ties it to this visit, which is billed again.
 
 ## Rules that must always hold
 1. Each day in the yard is free, waived or charged to exactly one party.
@@ -62,8 +67,14 @@ Documents
 - Numbers go on from the ledger's highest `INV-` and `CN-`.
 - A visit that's in the ledger and not in the records is left alone.
 - A visit is also held back if it has a document dated after `as_of`, if a move names a delay that
-  isn't its own, if its container's days are invoiced under a visit that isn't in the records, or if
-  an invoice's total wouldn't fit in 63 bits of cents.
+  isn't its own, or if an invoice's total wouldn't fit in 63 bits of cents.
+- So is a visit that may be invoiced under another visit of its container, if that one is held back
+  or isn't in the records. That's when one of these stands under the other visit:
+  - a day of this stay
+  - a lump sum, unless all the other's documents are from before this booking and gate-in
+  - a move with the id of one of this visit's, unless all those documents are from before this
+    move, or it stands under this visit already
+- A visit's container is any that its documents or its record name.
 
 Refusals
 - The whole run is refused for an unknown field, a repeated or unknown id, a visit with no tariff,

@@ -144,6 +144,24 @@ test "a rebill reports a visit that's held back, and credits none of it" with sc
   })
 }
 
+test "an earlier invoice under a mistyped id is reported, and isn't billed again" with scenarios {
+  (item, reason) = each(
+    (`"lump_sum":"Storage 9 to 15 March"`, "it may be part of a lump sum that's invoiced"),
+    (`"storage":"2027-03-09"`, "its storage on 2027-03-09 is invoiced"),
+    (`"storage":"2027-03-05"`, "its move M1 may be invoiced"),
+  )
+  mistyped = example_ledger.replace("V1", "Vl").replace(`"lump_sum":"Storage 9 to 15 March"`, item)
+  with_tool(() => {
+    write_file("ledger", mistyped)
+    expect run_command("rebill records ledger") == CommandResult {
+      exit_code: 1,
+      stderr: "rolled: V1 is held back: {reason} under the visit Vl\n",
+    }
+
+    expect scenarios.read_file_bytes("ledger") == mistyped
+  })
+}
+
 test "a ledger that's missing or damaged is refused, and isn't replaced" with scenarios {
   with_tool(() => {
     expect run_command("rebill records x")

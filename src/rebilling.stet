@@ -1,7 +1,8 @@
 // Issues the credit notes and invoices that bring a ledger into line with the terminal's records.
 import time { Date }
 import ./blame { Party }
-import ./documents { Document, Kind, Line, Lines, Payer }
+import ./clashes
+import ./documents { Document, Item, Kind, Line, Lines, Payer }
 import ./ledger { Billed, Charge, Ledger }
 import ./lists
 import ./money { Money }
@@ -13,7 +14,7 @@ import ./yard { Yard }
 pub type Reason =
   | undecided(Undecided)
   | billed_later(Date)
-  | billed_elsewhere(visit: Name, Date)
+  | billed_elsewhere(visit: Name, Item)
   | too_large
 
 pub Reason is Shown {
@@ -21,7 +22,11 @@ pub Reason is Shown {
     match self {
       :undecided(undecided) => undecided.text()
       :billed_later(date) => "it has a document dated {date}, which is after as_of"
-      :billed_elsewhere(other, date) => "its storage on {date} is invoiced under the visit {other}"
+      :billed_elsewhere(other, :storage(date)) =>
+        "its storage on {date} is invoiced under the visit {other}"
+      :billed_elsewhere(other, :move(id)) => "its move {id} may be invoiced under the visit {other}"
+      :billed_elsewhere(other, :lump_sum(_)) =>
+        "it may be part of a lump sum that's invoiced under the visit {other}"
       :too_large => "an invoice's total would be too large"
     }
   }
@@ -37,57 +42,46 @@ pub data Run { issued: List<Document> = [], held_back: List<HeldBack> = [] }
 pub fn rebill(edit books: Ledger, yard: Yard) -> Run {
   claim books.documents == old books.documents + result.issued
 
-  start = books.documents.size
-  stray = stray_days(books, yard)
-  var held_back = List<HeldBack>()
+  // Nothing is issued until it's known which visits are held back, since their lines will stand.
+  var plans = List<List<Draft>>(), reasons = Map<Name, Reason>()
   for visit in yard.records.visits {
-    drafts = drafts_for(visit, books, yard, stray) catch reason {
-      held_back.push(HeldBack { visit: visit.id, reason })
-      continue
+    drafts = drafts_for(visit, books, yard) catch reason {
+      reasons[visit.id] = reason
+      List<Draft>()
     }
 
-    for draft in take drafts { issue(edit books, draft, visit, yard.records.as_of) }
+    plans.push(drafts)
+  }
+
+  for id, clash in clashes.find(books, yard.records, Set.of(reasons.keys())) {
+    reasons[id] = :billed_elsewhere(clash.other, clash.item)
+  }
+
+  start = books.documents.size
+  var held_back = List<HeldBack>()
+  for at, drafts in take plans {
+    visit = yard.records.visits[at]
+    if reasons.get(visit.id) is some(reason) {
+      held_back.push(HeldBack { visit: visit.id, reason })
+    } else {
+      for draft in take drafts { issue(edit books, draft, visit, yard.records.as_of) }
+    }
   }
 
   Run { issued: copy books.documents[start..], held_back }
-}
-
-// The visit that each container's day is invoiced under, for the visits that aren't in the records.
-// If a visit's id were changed, nothing would credit those days, and they'd be billed again.
-type StrayDays = Map<(Name, Date), Name>
-
-fn stray_days(books: Ledger, yard: Yard) -> StrayDays {
-  var seen = Set.of(yard.records.visits.map(visit => visit.id)), stray = StrayDays()
-  for document in reverse books.documents {
-    if not seen.add(document.visit) { continue }
-
-    for billed in books.billed(document.visit) {
-      if billed.charge.line.item is :storage(date) {
-        stray[(document.container, date)] = document.visit
-      }
-    }
-  }
-
-  stray
 }
 
 // A document that has no number yet.
 data Draft { credits: Name?, payer: Payer, lines: Lines }
 
 // One credit note for each invoice that has a wrong line, and then one invoice for each payer.
-fn drafts_for(visit: Visit, books: Ledger, yard: Yard, stray: StrayDays) -> List<Draft> {
+fn drafts_for(visit: Visit, books: Ledger, yard: Yard) -> List<Draft> {
   // An old export of the records mustn't undo what a newer one billed.
   if books.last_issued(visit.id) is some(date) and date > yard.records.as_of {
     fail Reason.billed_later(date)
   }
 
   account = Statement(yard, visit) catch undecided { fail Reason.undecided(undecided) }
-  for day in account.days {
-    if stray.get((visit.container, day.date)) is some(other) {
-      fail Reason.billed_elsewhere(other, day.date)
-    }
-  }
-
   changes = corrections(books.billed(visit.id), charges(account, visit, yard.records.terminal))
   var drafts = List<Draft>()
   for invoice, wrong in changes.to_credit.group_by(billed => billed.invoice) {

@@ -1,6 +1,7 @@
 import ./blame { Cause }
 import ./money { Money }
-import ./records { Records, Roll }
+import ./documents { Item }
+import ./records { Move, Records, Roll }
 import ./samples { march, on_schedule, ruling }
 import ./stories { Story }
 
@@ -84,11 +85,102 @@ test "a visit whose id has changed isn't billed again, but the container's next 
   var books = Ledger([]), given = on_schedule()
   _ = issued(edit books, given)
   given.visits[0].id = "V2"
-  expect rebill(edit books, Yard(given))
-    == Run { held_back: [HeldBack { visit: "V2", reason: :billed_elsewhere("V1", march(8)) }] }
+  expect rebill(edit books, Yard(given)) == Run {
+    held_back: [HeldBack { visit: "V2", reason: :billed_elsewhere("V1", :storage(march(8))) }],
+  }
 
   given.visits[0] = Visit { ..given.visits[0], sailing: "B", gate_in: march(11), left: march(17) }
   expect issued(edit books, given) == ["INV-000002 Acme Tea 20.00"]
+}
+
+fn elsewhere(visit: Name, other: Name, item: Item) -> HeldBack {
+  HeldBack { visit, reason: :billed_elsewhere(other, item) }
+}
+
+test "a lump sum under a mistyped id holds the visit back, unless it's from before the visit" {
+  lump_sum = Line { item: :lump_sum("Storage"), price: 30 }
+  (container, date, is_held) = each(
+    ("MSKU1234565", 20, true),
+    ("MSKU1234565", 1, true),
+    ("MSKU1234565", 0, false),
+    ("TGHU7654321", 20, false),
+  )
+  var books = Ledger([
+    Document { ..earlier_invoice("A", lump_sum), visit: "Vl", container, date: march(date) },
+  ])
+  run = rebill(edit books, Yard(on_schedule()))
+  expect run.held_back == if is_held { [elsewhere("V1", "Vl", lump_sum.item)] } else { [] }
+  expect run.issued.is_empty() == is_held
+}
+
+test "a move isn't billed again under a new id, even if the stay had only free days" {
+  var books = Ledger([]), given = on_schedule()
+  given.tariffs[0].free_days = 8
+  given.visits[0].moves = [Move { id: "M", date: march(10), kind: :load }]
+  expect issued(edit books, given) == ["INV-000001 Acme Tea 120.00"]
+
+  given.visits[0].id = "V2"
+  expect rebill(edit books, Yard(given)) == Run { held_back: [elsewhere("V2", "V1", :move("M"))] }
+}
+
+// One stay of the same container for each id: the 3rd to the 10th, the 11th to the 17th, and the
+// 18th to the 24th. There are no free days.
+fn week_by_week(ids: [Name]) -> Records {
+  var given = on_schedule()
+  given.tariffs[0].free_days = 0
+  first = given.visits[0]
+  given.visits = List.filled_by(ids.size, at => Visit {
+    ..first,
+    id: ids[at],
+    sailing: given.sailings[at].id,
+    gate_in: if at == 0 { first.gate_in } else { march(4 + 7 * at) },
+    left: given.sailings[at].departs,
+  })
+
+  given
+}
+
+test "a container's next visit can use its move ids again, once the first has left the records" {
+  var books = Ledger([]), given = week_by_week(["V1", "V2"])
+  for edit visit in given.visits {
+    visit.moves = [Move { id: "M1", date: visit.gate_in, kind: :receive }]
+  }
+
+  given.visits[0].moves.push(Move { id: "M2", date: march(10), kind: :load })
+  given.visits[1].left = none
+  _ = issued(edit books, Records { ..given, as_of: march(16) })
+
+  given.visits.remove(0)
+  given.visits[0].left = march(17)
+  given.visits[0].moves.push(Move { id: "M2", date: march(17), kind: :load })
+  expect issued(edit books, given) == ["INV-000003 Acme Tea 140.00"]
+}
+
+test "days that stand under a held-back visit hold back the visit that now has them, and so on" {
+  var books = Ledger([])
+  _ = issued(edit books, week_by_week(["V1", "V2"]))
+
+  // V3 now has V1's days, V1 has V2's, and V2 has stayed past its ship.
+  var given = week_by_week(["V3", "V1", "V2"])
+  given.visits[2].left = march(25)
+  expect rebill(edit books, Yard(given)) == Run {
+    held_back: [
+      elsewhere("V3", "V1", :storage(march(3))),
+      elsewhere("V1", "V2", :storage(march(11))),
+      HeldBack { visit: "V2", reason: :undecided(:unexplained(march(25))) },
+    ],
+  }
+}
+
+test "two visits that swap their days are both rebilled" {
+  var books = Ledger([])
+  _ = issued(edit books, week_by_week(["V1", "V2"]))
+  expect issued(edit books, week_by_week(["V2", "V1"])) == [
+    "CN-000001 for INV-000002 Acme Tea 90.00",
+    "INV-000003 Acme Tea 110.00",
+    "CN-000002 for INV-000001 Acme Tea 110.00",
+    "INV-000004 Acme Tea 90.00",
+  ]
 }
 
 test "older records don't undo a later bill" {
