@@ -64,17 +64,17 @@ Documents
 - A document is for one visit and one payer, and is dated `as_of`. The terminal gets invoices too.
 - A credit note cancels whole lines of one invoice. Lines that are still right aren't touched, and a
   lump sum is always credited and replaced by the days and moves themselves.
+- An invoice that names another container than its visit's record does is credited and replaced.
 - Numbers go on from the ledger's highest `INV-` and `CN-`.
 - A visit that's in the ledger and not in the records is left alone.
 - A visit is also held back if it has a document dated after `as_of`, if a move names a delay that
   isn't its own, or if an invoice's total wouldn't fit in 63 bits of cents.
-- So is a visit that may be invoiced under another visit of its container, if that one is held back
-  or isn't in the records. That's when one of these stands under the other visit:
+- So is a visit that may be invoiced under another visit, if that one is held back or isn't in the
+  records. That's when one of these stands under the other visit, for this container:
   - a day of this stay
-  - a lump sum, unless all the other's documents are from before this booking and gate-in
-  - a move with the id of one of this visit's, unless all those documents are from before this
-    move, or it stands under this visit already
-- A visit's container is any that its documents or its record name.
+  - a lump sum, unless it was invoiced before this booking and gate-in
+  - a move with the id of one that this visit would be charged for, unless it was invoiced before
+    this move was made, or this move stands under this visit already
 
 Refusals
 - The whole run is refused for an unknown field, a repeated or unknown id, a visit with no tariff,

@@ -1,51 +1,41 @@
 // Finds the visits that may have been invoiced already, under another visit's id. If that other
 // visit isn't being rebilled, nothing would credit those lines, and they'd be billed again.
 import time { Date }
-import ./documents { Item }
-import ./ledger { Ledger }
+import ./ledger { Billed, Ledger }
+import ./rebilling { Draft, Plan }
 import ./records { Name, Records, Visit }
 
-// The item stands under the visit `other`.
-pub data Clash { other: Name, item: Item }
+// There's a plan for each of the records' visits, in the same order.
+pub fn hold_back(edit plans: List<Plan>, books: Ledger, given: Records) {
+  require plans.size == given.visits.size
 
-// Returns the clashes by the id of the visit that has to wait. `held` has the visits that are held
-// back for other reasons.
-pub fn find(books: Ledger, given: Records, held: Set<Name>) -> Map<Name, Clash> {
-  listed = Set.of(given.visits.map(visit => visit.id))
-  containers = containers_by_visit(books, given)
   positions = positions_by_container(given.visits)
-  var clashes = Map<Name, Clash>()
-  var unsettled = containers.keys().filter(id => held.has(id) or not listed.has(id))
+  var unsettled = left_alone(plans, books, given.visits)
   while unsettled.pop() is some(other) {
-    for container in containers.get(other) else [] {
-      for at in positions.get(container) else [] {
+    for billed in books.billed(other) {
+      for at in positions.get(billed.container) else [] {
         visit = given.visits[at]
-        if held.has(visit.id) or clashes.has(visit.id) { continue }
+        if plans[at] is :issue(drafts) and may_be_for(billed, visit, drafts, books, given.as_of) {
+          plans[at] = :held_back(:billed_elsewhere(other, billed.charge.line.item))
 
-        // This visit's own lines now stay as they are too, and may hold back another.
-        if covering_item(books, other, visit, given.as_of) is some(item) {
-          clashes[visit.id] = Clash { other, item }
+          // This visit's own lines now stay as they are too, and may hold back another.
           unsettled.push(visit.id)
         }
       }
     }
   }
-
-  clashes
 }
 
-// A visit has several containers if the number was corrected after it was invoiced.
-fn containers_by_visit(books: Ledger, given: Records) -> Map<Name, List<Name>> {
-  var containers = Map<Name, List<Name>>()
-  for document in books.documents {
-    containers.get_or_insert(document.visit, []).push_unique(document.container)
+// The ids of the invoiced visits that are held back, or aren't in the records.
+fn left_alone(plans: [Plan], books: Ledger, visits: [Visit]) -> List<Name> {
+  require plans.size == visits.size
+
+  var rebilled = Set<Name>()
+  for at, visit in visits {
+    if plans[at] is :issue(_) { rebilled.add(visit.id) }
   }
 
-  for visit in given.visits {
-    containers.get_or_insert(visit.id, []).push_unique(visit.container)
-  }
-
-  containers
+  books.visits().filter(id => not rebilled.has(id))
 }
 
 fn positions_by_container(visits: [Visit]) -> Map<Name, List<Size>> {
@@ -54,20 +44,22 @@ fn positions_by_container(visits: [Visit]) -> Map<Name, List<Size>> {
   positions
 }
 
-// The first item that stands under `other` and may be for this visit.
-fn covering_item(books: Ledger, other: Name, visit: Visit, as_of: Date) -> Item? {
-  invoiced = try books.last_issued(other)
-  covering = books.billed(other).first_where(billed => match billed.charge.line.item {
+// Whether a line that stands under another visit may really be for this one.
+fn may_be_for(billed: Billed, visit: Visit, drafts: [Draft], books: Ledger, as_of: Date) -> Bool {
+  if billed.container != visit.container { return false }
+
+  item = billed.charge.line.item
+  match item {
     :storage(date) => visit.gate_in <= date <= (visit.left else as_of)
 
     // It doesn't say what it's for, so only its date can rule it out.
-    :lump_sum(_) => min(visit.booked, visit.gate_in) <= invoiced
+    :lump_sum(_) => min(visit.booked, visit.gate_in) <= billed.date
 
-    // Each visit may use the same ids for its moves. So a move isn't in doubt if it came later, or
-    // stands under its own visit already.
-    :move(id) => visit.moves.any(move => move.id == id and move.date <= invoiced)
-      and not books.billed(visit.id).any(own => own.charge.line.item == :move(id))
-  })
-
-  covering?.charge.line.item
+    // Each visit may use the same ids for its moves. So a move is only in doubt if it had been made
+    // by then, and this run would start to charge for it.
+    :move(id) => visit.moves.any(move => move.id == id and move.date <= billed.date)
+      and drafts.any(draft => draft.credits is none and draft.lines.any(line => line.item == item))
+      and not books.billed(visit.id)
+        .any(own => own.container == visit.container and own.charge.line.item == item)
+  }
 }

@@ -7,8 +7,8 @@ import ./records { Name }
 
 pub data Charge { payer: Payer, line: Line }
 
-// A line of an invoice, which no credit note has canceled.
-pub data Billed { invoice: Name, charge: Charge }
+// A line of an invoice, which no credit note has canceled. It has the invoice's date and container.
+pub data Billed { invoice: Name, date: Date, container: Name, charge: Charge }
 
 pub type Flaw = repeated_number(Name) | nothing_to_credit(credit_note: Name)
 
@@ -24,7 +24,7 @@ pub Flaw is Shown {
 pub type Ledger {
   pub readonly documents: List<Document> = [],
   numbers: Set<Name> = Set(),
-  standing: Map<Text, List<Billed>> = Map(),  // By the visit's id.
+  standing: Map<Name, List<Billed>> = Map(),  // By the visit's id.
   last_dates: Map<Text, Date> = Map(),        // By the visit's id.
   highest_serials: Map<Kind, Size> = Map(),
 }
@@ -49,17 +49,20 @@ pub fn Ledger.post(edit self, take document: Document) {
 
   if @numbers.has(document.number) { fail Flaw.repeated_number(document.number) }
 
-  invoice = document.credits else document.number
-  lines =
-    document.lines.map(line => Billed { invoice, charge: Charge { payer: document.payer, line } })
-  match document.kind {
-    :invoice => @standing.get_or_insert(document.visit, []).extend(lines)
-    :credit_note => {
-      before = @billed(document.visit)
-      after = lists.unmatched(before, lines, billed => billed)
-      if after.size != before.size - lines.size { fail Flaw.nothing_to_credit(document.number) }
-      @standing[document.visit] = after
-    }
+  charges = document.lines.map(line => Charge { payer: document.payer, line })
+  if document.credits is some(invoice) {
+    before = @billed(document.visit)
+    canceled = charges.map(charge => (invoice, charge))
+    after = lists.unmatched(before, canceled, billed => (billed.invoice, billed.charge))
+    if after.size != before.size - charges.size { fail Flaw.nothing_to_credit(document.number) }
+    @standing[document.visit] = after
+  } else {
+    @standing.get_or_insert(document.visit, []).append(charges.map(charge => Billed {
+      invoice: document.number,
+      date: document.date,
+      container: document.container,
+      charge,
+    }))
   }
 
   if serial_of(document) is some(serial) {
@@ -73,6 +76,9 @@ pub fn Ledger.post(edit self, take document: Document) {
 
 // The lines that stand for a visit, oldest first.
 pub fn Ledger.billed(self, visit: Str) -> [Billed] { @standing.get(visit) else [] }
+
+// The id of each visit that has been invoiced.
+pub fn Ledger.visits(self) -> List<Name> { @standing.keys() }
 
 // The date of the visit's latest document, if it has any.
 pub fn Ledger.last_issued(self, visit: Str) -> Date? { @last_dates.get(visit) }

@@ -33,6 +33,12 @@ test "a credit note can't give back what isn't standing" {
   expect Ledger(history + [note]) fails Flaw.nothing_to_credit("3")
 }
 
+// Earlier versions wrote these after a container's number was corrected.
+test "a credit note may name another container than its invoice did" {
+  note = Document { ..credit("2", "1", [day(8)]), container: "D" }
+  expect Ledger([invoice("1", [day(8)]), note]).billed("V1").is_empty()
+}
+
 test "a number can't be used twice" {
   expect Ledger([invoice("1", [day(8)]), credit("1", "1", [day(8)])]) fails :repeated_number("1")
 }

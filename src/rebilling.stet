@@ -43,28 +43,18 @@ pub fn rebill(edit books: Ledger, yard: Yard) -> Run {
   claim books.documents == old books.documents + result.issued
 
   // Nothing is issued until it's known which visits are held back, since their lines will stand.
-  var plans = List<List<Draft>>(), reasons = Map<Name, Reason>()
-  for visit in yard.records.visits {
-    drafts = drafts_for(visit, books, yard) catch reason {
-      reasons[visit.id] = reason
-      List<Draft>()
-    }
-
-    plans.push(drafts)
-  }
-
-  for id, clash in clashes.find(books, yard.records, Set.of(reasons.keys())) {
-    reasons[id] = :billed_elsewhere(clash.other, clash.item)
-  }
+  var plans = yard.records.visits.map(visit => plan_for(visit, books, yard))
+  clashes.hold_back(edit plans, books, yard.records)
 
   start = books.documents.size
   var held_back = List<HeldBack>()
-  for at, drafts in take plans {
+  for at, plan in take plans {
     visit = yard.records.visits[at]
-    if reasons.get(visit.id) is some(reason) {
-      held_back.push(HeldBack { visit: visit.id, reason })
-    } else {
-      for draft in take drafts { issue(edit books, draft, visit, yard.records.as_of) }
+    match take plan {
+      :held_back(reason) => held_back.push(HeldBack { visit: visit.id, reason })
+      :issue(drafts) => for draft in take drafts {
+        issue(edit books, draft, visit, yard.records.as_of)
+      }
     }
   }
 
@@ -72,7 +62,15 @@ pub fn rebill(edit books: Ledger, yard: Yard) -> Run {
 }
 
 // A document that has no number yet.
-data Draft { credits: Name?, payer: Payer, lines: Lines }
+pub data Draft { credits: Name?, container: Name, payer: Payer, lines: Lines }
+
+// What a run is going to do about one visit.
+pub type Plan = issue(List<Draft>) | held_back(Reason)
+
+fn plan_for(visit: Visit, books: Ledger, yard: Yard) -> Plan {
+  drafts = drafts_for(visit, books, yard) catch reason { return :held_back(reason) }
+  :issue(drafts)
+}
 
 // One credit note for each invoice that has a wrong line, and then one invoice for each payer.
 fn drafts_for(visit: Visit, books: Ledger, yard: Yard) -> List<Draft> {
@@ -82,16 +80,29 @@ fn drafts_for(visit: Visit, books: Ledger, yard: Yard) -> List<Draft> {
   }
 
   account = Statement(yard, visit) catch undecided { fail Reason.undecided(undecided) }
-  changes = corrections(books.billed(visit.id), charges(account, visit, yard.records.terminal))
+
+  // An invoice that names the wrong container is replaced, or that container could be charged
+  // twice.
+  standing = books.billed(visit.id)
+  misnamed = standing.filter(billed => billed.container != visit.container)
+  changes = corrections(
+    standing.filter(billed => billed.container == visit.container),
+    charges(account, visit, yard.records.terminal),
+  )
+
   var drafts = List<Draft>()
-  for invoice, wrong in changes.to_credit.group_by(billed => billed.invoice) {
-    lines = wrong.map(billed => billed.charge.line)
-    drafts.push(Draft { credits: invoice, payer: wrong[0].charge.payer, lines })
+  for invoice, wrong in (misnamed + changes.to_credit).group_by(billed => billed.invoice) {
+    drafts.push(Draft {
+      credits: invoice,
+      container: wrong[0].container,
+      payer: wrong[0].charge.payer,
+      lines: wrong.map(billed => billed.charge.line),
+    })
   }
 
   for payer, missing in changes.to_invoice.group_by(charge => charge.payer) {
     lines = Lines.of(missing.map(charge => charge.line)) else fail Reason.too_large
-    drafts.push(Draft { credits: none, payer, lines })
+    drafts.push(Draft { credits: none, container: visit.container, payer, lines })
   }
 
   drafts
@@ -105,7 +116,7 @@ fn issue(edit books: Ledger, take draft: Draft, visit: Visit, date: Date) {
     credits: draft.credits,
     date,
     visit: visit.id,
-    container: visit.container,
+    container: draft.container,
     payer: draft.payer,
     lines: draft.lines,
   }

@@ -46,6 +46,19 @@ test "an invoice to the wrong company is credited to that company" {
     == ["CN-000001 for INV-000001 Acme Tea 30.00", "INV-000002 Acme Coffee 30.00"]
 }
 
+test "an invoice for the wrong container is replaced, so that the right one can be billed" {
+  var books = Ledger([]), given = on_schedule()
+  _ = issued(edit books, given)
+  given.visits.push(Visit { ..given.visits[0], id: "V2" })
+  given.visits[0].container = "TGHU7654321"
+  run = rebill(edit books, Yard(given))
+  expect run.issued.map(each => "{each.number} {each.visit} {each.container} {each.total()}") == [
+    "CN-000001 V1 MSKU1234565 30.00",
+    "INV-000002 V1 TGHU7654321 30.00",
+    "INV-000003 V2 MSKU1234565 30.00",
+  ]
+}
+
 fn earlier_invoice(number: Name, line: Line) -> Document {
   payer = Payer { party: :shipper, name: "Acme Tea" }
   Document {
@@ -121,6 +134,28 @@ test "a move isn't billed again under a new id, even if the stay had only free d
 
   given.visits[0].id = "V2"
   expect rebill(edit books, Yard(given)) == Run { held_back: [elsewhere("V2", "V1", :move("M"))] }
+}
+
+test "a move isn't cleared by a line that its visit has for another container" {
+  var books = Ledger([]), given = on_schedule()
+  given.tariffs[0].free_days = 8
+  given.visits[0].moves = [Move { id: "M", date: march(10), kind: :load }]
+  given.visits.push(Visit { ..given.visits[0], id: "V2", container: "TGHU7654321" })
+  _ = issued(edit books, given)
+
+  given.visits = [Visit { ..given.visits[0], id: "V2" }]
+  expect rebill(edit books, Yard(given)) == Run { held_back: [elsewhere("V2", "V1", :move("M"))] }
+}
+
+test "a move that's waived isn't in doubt, though another visit has one with its id" {
+  var books = Ledger([]), given = rolled_by(:line)
+  given.tariffs[0].free_days = 15
+  given.visits[0].moves = [Move { id: "M", date: march(10), kind: :shift, delay: "R" }]
+  _ = issued(edit books, given)
+
+  given.visits[0].id = "V2"
+  given.rulings = [ruling("R", :nobody)]
+  expect rebill(edit books, Yard(given)) == Run {}
 }
 
 // One stay of the same container for each id: the 3rd to the 10th, the 11th to the 17th, and the

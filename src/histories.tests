@@ -1,0 +1,128 @@
+// Rule 5 from the payer's side. Two containers come and go, and are invoiced by another system and
+// by this one, under ids that get mixed up. The test knows what each line was really for.
+import ./blame { Cause }
+import ./documents { Document, Item, Line, Payer }
+import ./ledger { Ledger }
+import ./rebilling { Run }
+import ./records { Hold, Move, Name, Records, Visit }
+import ./samples { march, on_schedule, ruling }
+import ./stories { Few, Ship }
+import ./yard { Yard }
+
+type VisitId = v1 | v2 | v3 | v4
+type Container = c1 | c2
+type Days = Int where 1 <= it <= 10
+
+// The container leaves with this ship, after so many days. It's inspected on the last of them.
+// With no ruling on who caused that, the visit is held back.
+data Entry { id: VisitId, container: Container, ship: Ship, days: Days, inspection: Cause? }
+type Entries = List<Entry> where it.size <= 4
+
+type Form = lump_sum | itemized
+type Step = invoice_elsewhere(Entry, Form) | rebill(Entries, free_days: Few)
+type Steps = List<Step> where it.size <= 6
+
+fn Entry.visit(self) -> Visit {
+  left = march(@ship.scheduled())
+  gate_in = march(@ship.scheduled() - @days + 1)
+  hold = Hold { id: "H {@id.name}", placed: left, released: left }
+  Visit {
+    ..on_schedule().visits[0],
+    id: @id.name,
+    container: @container.name,
+    sailing: @ship.id(),
+    booked: gate_in,
+    gate_in,
+    left,
+    holds: [hold],
+    moves: [Move { id: "M {@ship.id()}", date: left, kind: :inspect, delay: hold.id }],
+  }
+}
+
+// Leaves out each entry that would have the records refused.
+fn records_of(entries: [Entry], free_days: Few) -> Records {
+  var given = Records { ..on_schedule(), visits: [] }
+  given.tariffs[0].free_days = free_days
+  for entry in entries {
+    var longer = Records { ..given, visits: given.visits + [entry.visit()] }
+    if entry.inspection is some(cause) { longer.rulings.push(ruling("H {entry.id.name}", cause)) }
+    _ = Yard(longer) catch _ { continue }
+    given = longer
+  }
+
+  given
+}
+
+fn items_of(visit: Visit) -> List<Item> {
+  days: List<Item> =
+    visit.gate_in.through(visit.left else visit.gate_in).map(date => :storage(date))
+  days + visit.moves.map(move => Item.move(move.id))
+}
+
+// What each lump sum was for, by its description.
+type LumpSums = Map<Name, List<Item>>
+
+// How often each container's days and moves are charged, to anybody and under any id.
+fn times_charged(history: [Document], lump_sums: LumpSums) -> Map<(Name, Item), Int> {
+  var times = Map<(Name, Item), Int>()
+  for document in history {
+    number = document.credits else document.number
+    invoice = history.first_where(each => each.number == number) else panic("it credits an invoice")
+    for line in document.lines {
+      items: List<Item> = if line.item is :lump_sum(text) { lump_sums[text] } else { [line.item] }
+      for item in items {
+        times.get_or_insert((invoice.container, item), 0) += if document.kind == :invoice {
+          1
+        } else {
+          -1
+        }
+      }
+    }
+  }
+
+  times
+}
+
+test "whatever the ledger holds and however the ids were mixed up, nothing is billed twice" (
+  steps: Steps,
+) {
+  var books = Ledger([]), lump_sums = LumpSums()
+  for at, step in steps {
+    match step {
+      :invoice_elsewhere(entry, form) => {
+        visit = entry.visit()
+        number: Name = "X{at}"
+        lump_sums[number] = items_of(visit)
+        items: List<Item> = if form == :lump_sum { [:lump_sum(number)] } else { items_of(visit) }
+        books.post(Document {
+          kind: :invoice,
+          number,
+          date: march(entry.ship.scheduled()),
+          visit: visit.id,
+          container: visit.container,
+          payer: Payer { party: :shipper, name: visit.shipper },
+          lines: items.map(item => Line { item, price: 10 }),
+        })
+      }
+      :rebill(entries, free_days) => {
+        checked = Yard(records_of(entries, free_days))
+        before = times_charged(books.documents, lump_sums)
+        run = rebilling.rebill(edit books, checked)
+        for charged, times in times_charged(books.documents, lump_sums) {
+          expect 0 <= times <= max(before.get(charged) else 0, 1)
+        }
+
+        expect run.issued.all(document => run.held_back.all(held => held.visit != document.visit))
+        expect rebilling.rebill(edit books, checked) == Run { held_back: run.held_back }
+        check_reasons(run, books.documents, checked.records)
+      }
+    }
+  }
+}
+
+// If every delay has a ruling and every invoiced visit is in the records, nothing is held back.
+fn check_reasons(run: Run, history: [Document], given: Records) {
+  is_complete = given.rulings.size == given.visits.size
+    and history.all(document => given.visits.any(visit => visit.id == document.visit))
+  if is_complete { expect run.held_back.is_empty() }
+}
