@@ -2,7 +2,7 @@
 // visit isn't being rebilled, nothing would credit those lines, and they'd be billed again.
 import time { Date }
 import ./ledger { Billed, Ledger }
-import ./rebilling { Draft, Plan }
+import ./plan { Draft, Plan }
 import ./records { Name, Records, Visit }
 
 // There's a plan for each of the records' visits, in the same order.

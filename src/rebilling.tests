@@ -1,8 +1,9 @@
-import ./blame { Cause }
+import ./blame { Cause, Party }
 import ./money { Money }
-import ./documents { Item }
+import ./documents { Item, Line, Payer }
 import ./records { Move, Records, Roll }
 import ./samples { march, on_schedule, ruling }
+import ./statement { Statement }
 import ./stories { Story }
 
 // The container is rolled from the 10th to the 17th.
