@@ -49,19 +49,19 @@ pub fn Ledger.post(edit self, take document: Document) {
 
   if @numbers.has(document.number) { fail Flaw.repeated_number(document.number) }
 
-  charges = document.lines.map(line => Charge { payer: document.payer, line })
+  payer = document.payer
   if document.credits is some(invoice) {
     before = @billed(document.visit)
-    canceled = charges.map(charge => (invoice, charge))
+    canceled = document.lines.map(line => (invoice, Charge { payer, line }))
     after = lists.unmatched(before, canceled, billed => (billed.invoice, billed.charge))
-    if after.size != before.size - charges.size { fail Flaw.nothing_to_credit(document.number) }
+    if after.size != before.size - canceled.size { fail Flaw.nothing_to_credit(document.number) }
     @standing[document.visit] = after
   } else {
-    @standing.get_or_insert(document.visit, []).append(charges.map(charge => Billed {
+    @standing.get_or_insert(document.visit, []).append(document.lines.map(line => Billed {
       invoice: document.number,
       date: document.date,
       container: document.container,
-      charge,
+      charge: Charge { payer, line },
     }))
   }
 

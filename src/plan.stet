@@ -51,17 +51,13 @@ fn drafts_for(visit: Visit, books: Ledger, yard: Yard) -> List<Draft> {
 
   account = Statement(yard, visit) catch undecided { fail Reason.undecided(undecided) }
 
-  // An invoice that names the wrong container is replaced, or that container could be charged
-  // twice.
-  standing = books.billed(visit.id)
-  misnamed = standing.filter(billed => billed.container != visit.container)
   changes = corrections(
-    standing.filter(billed => billed.container == visit.container),
+    books.billed(visit.id),
     charges(account, visit, yard.records.terminal),
+    visit.container,
   )
-
   var drafts = List<Draft>()
-  for invoice, wrong in (misnamed + changes.to_credit).group_by(billed => billed.invoice) {
+  for invoice, wrong in changes.to_credit.group_by(billed => billed.invoice) {
     drafts.push(Draft {
       credits: invoice,
       container: wrong[0].container,
@@ -120,7 +116,16 @@ fn charges(account: Statement, visit: Visit, terminal: Name) -> List<Charge> {
 
 data Corrections { to_credit: List<Billed>, to_invoice: List<Charge> }
 
-fn corrections(billed: [Billed], due: [Charge]) -> Corrections {
+// An invoice that names another container is replaced, or that container could be charged twice.
+fn corrections(billed: [Billed], due: [Charge], container: Name) -> Corrections {
+  if billed.all(each => each.container == container) { return differences(billed, due) }
+
+  var changes = differences(billed.filter(each => each.container == container), due)
+  changes.to_credit.append(billed.filter(each => each.container != container))
+  changes
+}
+
+fn differences(billed: [Billed], due: [Charge]) -> Corrections {
   claim every charge: Charge {
     standing = billed.count(each => each.charge == charge)
     credited = result.to_credit.count(each => each.charge == charge)

@@ -55,5 +55,17 @@ rebill_twice() {
   expect_lines $(($1 * 3)) '^total'
 }
 
+# Gives each of the $1 containers that were just billed the next one's visit id. The first id is
+# then missing from the records, and each visit that's held back holds back another.
+shift_ids() {
+  awk -F '"' -v OFS='"' '$4 ~ /^V[0-9]/ { $4 = "V" (substr($4, 2) + 1) } 1' second.json > shifted.json
+  code=0
+  "$PROGRAM" rebill shifted.json ledger.json > out 2>&1 || code=$?
+  [ "$code" = 1 ] || { echo "expected the exit code 1, but got $code"; exit 1; }
+  expect_lines "$1" 'is invoiced under the visit'
+  expect_lines 0 '^total'
+}
+
 rebill_twice "${CONTAINERS:-50000}" 2027-03-03 120.00
+shift_ids "${CONTAINERS:-50000}"
 rebill_twice 1 "${LONG_AGO:-1927-03-03}" 140.00
