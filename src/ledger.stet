@@ -21,6 +21,30 @@ pub Flaw is Shown {
   }
 }
 
+// How often this document charges for a line of a visit, or minus how often it credits it.
+pub spec fn times_in(document: Document, visit: Str, charge: Charge) -> Int {
+  if document.visit != visit or document.payer != charge.payer { return 0 }
+
+  times = document.lines.count(line => line == charge.line)
+  if document.kind == :invoice { times } else { -times }
+}
+
+pub spec fn times_charged(history: [Document], visit: Str, charge: Charge) -> Int {
+  history.sum(document => times_in(document, visit, charge))
+}
+
+spec fn times_standing(standing: Map<Name, List<Billed>>, visit: Name, charge: Charge) -> Int {
+  (standing.get(visit) else []).count(billed => billed.charge == charge)
+}
+
+spec fn is_from(billed: Billed, document: Document) -> Bool {
+  document.kind == :invoice
+    and document.number == billed.invoice
+    and document.date == billed.date
+    and document.container == billed.container
+    and document.payer == billed.charge.payer
+}
+
 pub type Ledger {
   pub readonly documents: List<Document> = [],
   numbers: Set<Name> = Set(),
@@ -31,6 +55,17 @@ pub type Ledger {
   claim every document in @documents { @numbers.has(document.number) }
   claim every later in 0..@documents.size {
     every earlier in 0..later { @documents[earlier].number != @documents[later].number }
+  }
+  // The lines that stand are just those that were invoiced and not credited.
+  claim every visit: Name {
+    every charge: Charge {
+      times_standing(@standing, visit, charge) == times_charged(@documents, visit, charge)
+    }
+  }
+  claim every _, lines in @standing {
+    every billed in lines {
+      any document in @documents { is_from(billed, document) }
+    }
   }
 
 // The documents have to be in the order that they were issued.
@@ -46,36 +81,121 @@ pub fn Ledger.new(take issued: List<Document>) -> Ledger {
 pub fn Ledger.post(edit self, take document: Document) {
   claim if succeeds { @documents == old @documents + [old document] }
   claim if fails { identical(self, old self) }
+  claim every other: Name {
+    other == (old document).visit or @billed(other) == (old self).billed(other)
+  }
 
   if @numbers.has(document.number) { fail Flaw.repeated_number(document.number) }
 
+  spec had = @standing
   payer = document.payer
   if document.credits is some(invoice) {
     before = @billed(document.visit)
     canceled = document.lines.map(line => (invoice, Charge { payer, line }))
     after = lists.unmatched(before, canceled, billed => (billed.invoice, billed.charge))
     if after.size != before.size - canceled.size { fail Flaw.nothing_to_credit(document.number) }
+    proof canceling_subtracts(before, after, canceled)
+    prove every charge: Charge {
+      canceled.count(each => each.1 == charge) == -times_in(document, document.visit, charge)
+    } by {
+      cases charge.payer == payer
+    }
+
     @standing[document.visit] = after
   } else {
-    @standing.get_or_insert(document.visit, []).append(document.lines.map(line => Billed {
+    added = document.lines.map(line => Billed {
       invoice: document.number,
       date: document.date,
       container: document.container,
       charge: Charge { payer, line },
-    }))
+    })
+
+    prove every charge: Charge {
+      added.count(billed => billed.charge == charge) == times_in(document, document.visit, charge)
+    } by {
+      cases charge.payer == payer
+    }
+
+    @standing.get_or_insert(document.visit, []).append(added)
+  }
+
+  prove every visit: Name {
+    every charge: Charge {
+      times_standing(@standing, visit, charge)
+        == times_standing(had, visit, charge) + times_in(document, visit, charge)
+    }
+  } by {
+    cases visit == document.visit
   }
 
   if serial_of(document) is some(serial) {
     @highest_serials[document.kind] = max(serial, @highest_serials.get(document.kind) else 0)
   }
 
-  @last_dates[document.visit] = max(document.date, @last_issued(document.visit) else document.date)
+  @last_dates[document.visit] =
+    max(document.date, @last_dates.get(document.visit) else document.date)
   @numbers.add(document.number)
   @documents.push(document)
 }
 
+// If each invoice has lost just the canceled lines, then so have all of them together.
+proof fn canceling_subtracts(before: [Billed], after: [Billed], canceled: [(Name, Charge)]) {
+  require every key: (Name, Charge) {
+    before.count(billed => (billed.invoice, billed.charge) == key)
+      == after.count(billed => (billed.invoice, billed.charge) == key)
+        + canceled.count(each => each == key)
+  }
+
+  claim every charge: Charge {
+    before.count(billed => billed.charge == charge)
+      == after.count(billed => billed.charge == charge) + canceled.count(each => each.1 == charge)
+  }
+
+  had = before.map(billed => (billed.invoice, billed.charge))
+  kept = after.map(billed => (billed.invoice, billed.charge))
+  prove every key: (Name, Charge) {
+    had.count_of(key) == before.count(billed => (billed.invoice, billed.charge) == key)
+  }
+
+  prove every key: (Name, Charge) {
+    kept.count_of(key) == after.count(billed => (billed.invoice, billed.charge) == key)
+  }
+
+  prove every key: (Name, Charge) {
+    canceled.count_of(key) == canceled.count(each => each == key)
+  }
+
+  prove every key: (Name, Charge) { had.count_of(key) == (kept + canceled).count_of(key) }
+  prove is_permutation(had, kept + canceled)
+  prove every charge: Charge {
+    had.count(each => each.1 == charge) == (kept + canceled).count(each => each.1 == charge)
+  }
+
+  prove every charge: Charge {
+    had.count(each => each.1 == charge) == before.count(billed => billed.charge == charge)
+  }
+
+  prove every charge: Charge {
+    kept.count(each => each.1 == charge) == after.count(billed => billed.charge == charge)
+  }
+}
+
 // The lines that stand for a visit, oldest first.
-pub fn Ledger.billed(self, visit: Str) -> [Billed] { @standing.get(visit) else [] }
+pub fn Ledger.billed(self, visit: Name) -> [Billed] {
+  claim every charge: Charge {
+    result.count(billed => billed.charge == charge) == times_charged(@documents, visit, charge)
+  }
+
+  claim every one in result {
+    every other in result {
+      if one.invoice == other.invoice {
+        one.charge.payer == other.charge.payer and one.container == other.container
+      }
+    }
+  }
+
+  @standing.get(visit) else []
+}
 
 // The id of each visit that has been invoiced.
 pub fn Ledger.visits(self) -> List<Name> { @standing.keys() }

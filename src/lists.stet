@@ -13,11 +13,21 @@ pub fn unmatched<T: Copy + Equal, K: Key + Copy>(
 
   claim every item in result { items.has(item) }
 
+  // If as many items went as there are keys, then each key canceled one.
+  claim if result.size == items.size - keys.size {
+    every key: K {
+      keys.count(each => each == key) <= items.count(item => key_of(item) == key)
+    }
+  }
+
   var unused = Map<K, Int>()
   for at, key in keys {
     invariant every other: K {
       (unused.get(other) else 0) == keys[..at].count(each => each == other)
     }
+
+    invariant unused.values().sum() == at
+    invariant every _, count in unused { count >= 0 }
 
     unused[key] = (unused.get(key) else 0) + 1
   }
@@ -29,6 +39,9 @@ pub fn unmatched<T: Copy + Equal, K: Key + Copy>(
       (unused.get(other) else 0) == max(-surplus, 0)
         and left.count(each => key_of(each) == other) == max(surplus, 0)
     }
+
+    invariant unused.values().sum() == keys.size - at + left.size
+    invariant every _, count in unused { count >= 0 }
 
     key = key_of(item)
     count = unused.get(key) else 0
