@@ -1,7 +1,7 @@
 // The terminal's records, once they're known to agree with each other.
 import time { Date }
 import ./blame { Cause }
-import ./records { Name, Records, Sailing, Visit }
+import ./records { Name, Records, Ruling, Sailing, Visit }
 import ./tariff { Tariff }
 
 pub type Mistake =
@@ -34,8 +34,43 @@ pub type Yard {
   sailings: Map<Text, Sailing>,
   causes: Map<Text, Cause>,  // By the delay's id.
 }
+  claim has_distinct_ids(@records.visits)
+  claim has_separate_stays(@records)
+  claim follows_rulings(@causes, @records.rulings)
+
+spec fn has_distinct_ids(visits: [Visit]) -> Bool {
+  every later in 0..visits.size {
+    every earlier in 0..later { visits[earlier].id != visits[later].id }
+  }
+}
+
+// No day of a container belongs to two of its visits.
+spec fn has_separate_stays(records: Records) -> Bool {
+  every one in records.visits {
+    every other in records.visits {
+      if one.container == other.container and one.id != other.id {
+        (one.left else records.as_of) < other.gate_in
+          or (other.left else records.as_of) < one.gate_in
+      }
+    }
+  }
+}
+
+// Each delay that was ruled on has the cause from a ruling of its latest date, and no other has
+// one.
+spec fn follows_rulings(causes: Map<Text, Cause>, rulings: [Ruling]) -> Bool {
+  (every ruling in rulings { causes.has(ruling.delay) }) and every delay, cause in causes {
+    any ruling in rulings {
+      ruling.delay == delay
+        and ruling.cause == cause
+        and every other in rulings { other.delay != delay or other.date <= ruling.date }
+    }
+  }
+}
 
 pub fn Yard.new(take records: Records) -> Yard {
+  claim if succeeds { result.records == old records }
+
   check_ids(records)
   check_dates(records)
   check_overlaps(records)
@@ -101,10 +136,15 @@ fn delay_ids(records: Records) -> List<Name> {
 
 // The latest ruling on each delay stands.
 fn ruled_causes(records: Records) -> Map<Text, Cause> {
+  claim if succeeds { follows_rulings(result, records.rulings) }
+
   changes = Set.of(change_ids(records))
   delays = Set.of(delay_ids(records))
   var causes = Map<Text, Cause>()
-  for ruling in records.rulings.sorted_by(ruling => ruling.date) {
+  in_order = records.rulings.sorted_by(ruling => ruling.date)
+  for at, ruling in in_order {
+    invariant follows_rulings(causes, in_order[..at])
+
     if not delays.has(ruling.delay) { fail Mistake.unknown_delay(ruling.delay) }
 
     // It would fall on every shipper that has a container booked on that ship.
@@ -132,14 +172,27 @@ fn check_ids(records: Records) {
 }
 
 fn check_unique(ids: [Name]) {
+  claim succeeds == every later in 0..ids.size {
+    every earlier in 0..later { ids[earlier] != ids[later] }
+  }
+
   var seen = Set<Name>()
-  for id in ids {
+  for at, id in ids {
+    invariant every other: Name { seen.has(other) == ids[..at].has(other) }
+    invariant every later in 0..at {
+      every earlier in 0..later { ids[earlier] != ids[later] }
+    }
+
     if not seen.add(id) { fail Mistake.repeated_id(id) }
   }
 }
 
 // A mistyped year would otherwise bill days that haven't come, or make a ruling stand for ever.
 fn check_dates(records: Records) {
+  claim if succeeds {
+    every visit in records.visits { visit.gate_in <= records.as_of }
+  }
+
   as_of = records.as_of
   for ruling in records.rulings { check_past(ruling.delay, [ruling.date], as_of) }
   for sailing in records.sailings {
@@ -162,8 +215,19 @@ fn check_past(id: Name, dates: [Date?], as_of: Date) {
 
 // A visit that was entered twice, under two ids, would be billed twice.
 fn check_overlaps(records: Records) {
+  proved require every visit in records.visits { visit.gate_in <= records.as_of }
+  claim if succeeds { has_separate_stays(records) }
+
   visits = records.visits.sorted_by(visit => (visit.container[..], visit.gate_in))
   for at in 1..visits.size {
+    invariant every j in 0..min(at, visits.size) {
+      every i in 0..j {
+        if visits[i].container == visits[j].container {
+          (visits[i].left else records.as_of) < visits[j].gate_in
+        }
+      }
+    }
+
     earlier = visits[at - 1]
     later = visits[at]
     if earlier.container == later.container and later.gate_in <= (earlier.left else records.as_of) {
