@@ -1,7 +1,7 @@
 // Works out the documents that one visit needs, or why it has to be held back.
 import time { Date }
 import ./blame { Party }
-import ./documents { Item, Line, Lines, Payer }
+import ./documents { Document, Item, Line, Lines, Payer }
 import ./ledger { Billed, Charge, Ledger }
 import ./lists
 import ./money { Money }
@@ -37,38 +37,135 @@ pub data Draft { credits: Name?, container: Name, payer: Payer, lines: Lines }
 // What a run is going to do about one visit.
 pub type Plan = issue(List<Draft>) | held_back(Reason)
 
+// How often a statement has this charge: to that company, for that day or move, at that price.
+pub spec fn times_owed(account: Statement, visit: Visit, terminal: Name, charge: Charge) -> Int {
+  Charge { payer, line } = charge
+  is_involved = match payer.party {
+    :shipper => payer.name == visit.shipper
+    :line => payer.name == visit.line
+    :terminal => payer.name == terminal
+  }
+
+  if not is_involved or line.price == 0 { return 0 }
+  account.days.count(
+    day => day.outcome == :charged(payer.party)
+      and line.item == :storage(day.date)
+      and line.price == day.rate
+      and line.relief == day.relief
+  )
+    + account.moves.count(
+      priced => priced.outcome == :charged(payer.party)
+        and line.item == :move(priced.move.id)
+        and line.price == priced.price
+        and line.relief == 0
+    )
+}
+
+// How often this draft charges for a line, or minus how often it credits it.
+pub spec fn Draft.times(self, charge: Charge) -> Int {
+  if @payer != charge.payer { return 0 }
+
+  times = @lines.count(line => line == charge.line)
+  if @credits is none { times } else { -times }
+}
+
+pub spec fn times_drafted(drafts: [Draft], charge: Charge) -> Int {
+  drafts.sum(draft => draft.times(charge))
+}
+
+// With these drafts, the documents for the visit come to exactly what its statement charges.
+pub spec fn settles(history: [Document], drafts: [Draft], visit: Visit, yard: Yard) -> Bool {
+  Statement(yard, visit) returns account and every charge: Charge {
+    ledger.times_charged(history, visit.id, charge) + times_drafted(drafts, charge)
+      == times_owed(account, visit, yard.records.terminal, charge)
+  }
+}
+
 pub fn Plan.new(visit: Visit, books: Ledger, yard: Yard) -> Plan {
+  claim if result is :issue(drafts) { settles(books.documents, drafts, visit, yard) }
+
   drafts = drafts_for(visit, books, yard) catch reason { return :held_back(reason) }
   :issue(drafts)
 }
 
 // One credit note for each invoice that has a wrong line, and then one invoice for each payer.
 fn drafts_for(visit: Visit, books: Ledger, yard: Yard) -> List<Draft> {
+  claim if succeeds { settles(books.documents, result, visit, yard) }
+
   // An old export of the records mustn't undo what a newer one billed.
   if books.last_issued(visit.id) is some(date) and date > yard.records.as_of {
     fail Reason.billed_later(date)
   }
 
   account = Statement(yard, visit) catch undecided { fail Reason.undecided(undecided) }
+  due = charges(account, visit, yard.records.terminal)
+  changes = corrections(books.billed(visit.id), due, visit.container)
+  credit_notes(changes.to_credit) + invoices(changes.to_invoice, visit.container)
+}
 
-  changes = corrections(
-    books.billed(visit.id),
-    charges(account, visit, yard.records.terminal),
-    visit.container,
-  )
-  var drafts = List<Draft>()
-  for invoice, wrong in changes.to_credit.group_by(billed => billed.invoice) {
-    drafts.push(Draft {
-      credits: invoice,
-      container: wrong[0].container,
-      payer: wrong[0].charge.payer,
-      lines: wrong.map(billed => billed.charge.line),
-    })
+fn credit_notes(wrong: [Billed]) -> List<Draft> {
+  proved require every one in wrong {
+    every other in wrong {
+      one.invoice != other.invoice or one.charge.payer == other.charge.payer
+    }
   }
 
-  for payer, missing in changes.to_invoice.group_by(charge => charge.payer) {
-    lines = Lines.of(missing.map(charge => charge.line)) else fail Reason.too_large
-    drafts.push(Draft { credits: none, container: visit.container, payer, lines })
+  claim every charge: Charge {
+    times_drafted(result, charge) == -wrong.count(billed => billed.charge == charge)
+  }
+
+  var drafts = List<Draft>()
+  groups = wrong.group_by(billed => billed.invoice)
+  prove every charge: Charge {
+    groups.entry_list().sum(entry => entry.value.sum(billed => Int(billed.charge == charge)))
+      == wrong.sum(billed => Int(billed.charge == charge))
+  } by {
+    sum_by_groups(wrong, billed => billed.invoice, groups, billed => Int(billed.charge == charge))
+  }
+
+  for invoice, group in groups {
+    invariant every charge: Charge {
+      times_drafted(drafts, charge)
+        == _rest.entry_list().sum(entry => entry.value.sum(billed => Int(billed.charge == charge)))
+          - wrong.sum(billed => Int(billed.charge == charge))
+    }
+
+    prove every billed in group { wrong.has(billed) and billed.invoice == invoice }
+    prove every billed in group { billed.charge.payer == group[0].charge.payer }
+    drafts.push(Draft {
+      credits: invoice,
+      container: group[0].container,
+      payer: group[0].charge.payer,
+      lines: group.map(billed => billed.charge.line),
+    })
+
+    prove every charge: Charge {
+      drafts[drafts.size - 1].times(charge) == -group.sum(billed => Int(billed.charge == charge))
+    } by {
+      cases charge.payer == group[0].charge.payer
+    }
+  }
+
+  drafts
+}
+
+fn invoices(missing: [Charge], container: Name) -> List<Draft> {
+  claim if succeeds {
+    every charge: Charge {
+      times_drafted(result, charge) == missing.count(each => each == charge)
+    }
+  }
+
+  var drafts = List<Draft>()
+  groups = missing.group_by(charge => charge.payer)
+  for payer, group in groups {
+    invariant every charge: Charge {
+      times_drafted(drafts, charge)
+        == if _rest.has(charge.payer) { 0 } else { missing.count(each => each == charge) }
+    }
+
+    lines = Lines.of(group.map(charge => charge.line)) else fail Reason.too_large
+    drafts.push(Draft { credits: none, container, payer, lines })
   }
 
   drafts
@@ -96,6 +193,10 @@ fn charges(account: Statement, visit: Visit, terminal: Name) -> List<Charge> {
         + account.moves.sum(priced => share(party, priced.outcome, priced.price))
   }
 
+  claim every charge: Charge {
+    result.count(each => each == charge) == times_owed(account, visit, terminal, charge)
+  }
+
   var due = List<Charge>()
   for day in account.days {
     if day.outcome is :charged(party) and day.rate > 0 {
@@ -118,10 +219,25 @@ data Corrections { to_credit: List<Billed>, to_invoice: List<Charge> }
 
 // An invoice that names another container is replaced, or that container could be charged twice.
 fn corrections(billed: [Billed], due: [Charge], container: Name) -> Corrections {
+  claim every each in result.to_credit { billed.has(each) }
+  claim every charge: Charge {
+    billed.count(each => each.charge == charge)
+        - result.to_credit.count(each => each.charge == charge)
+        + result.to_invoice.count(each => each == charge)
+      == due.count(each => each == charge)
+  }
+
   if billed.all(each => each.container == container) { return differences(billed, due) }
 
-  var changes = differences(billed.filter(each => each.container == container), due)
-  changes.to_credit.append(billed.filter(each => each.container != container))
+  named = billed.filter(each => each.container == container)
+  misnamed = billed.filter(each => each.container != container)
+  prove every charge: Charge {
+    named.count(each => each.charge == charge) + misnamed.count(each => each.charge == charge)
+      == billed.count(each => each.charge == charge)
+  }
+
+  var changes = differences(named, due)
+  changes.to_credit.append(misnamed)
   changes
 }
 
