@@ -8,6 +8,10 @@ import ./records { Name, Records, Visit }
 // There's a plan for each of the records' visits, in the same order.
 pub fn hold_back(edit plans: List<Plan>, books: Ledger, given: Records) {
   require plans.size == given.visits.size
+  claim plans.size == given.visits.size
+  claim every at in 0..plans.size {
+    plans[at] == (old plans)[at] or plans[at] is :held_back(:billed_elsewhere(_, _))
+  }
 
   positions = positions_by_container(given.visits)
   var unsettled = left_alone(plans, books, given.visits)

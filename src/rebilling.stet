@@ -2,9 +2,9 @@
 import time { Date }
 import ./clashes
 import ./documents { Document, Kind }
-import ./ledger { Ledger }
+import ./ledger { Charge, Ledger }
 import ./plan { Draft, Plan, Reason }
-import ./records { Name, Visit }
+import ./records { Name }
 import ./yard { Yard }
 
 // Nothing was issued for this visit, and its invoices stand as they were.
@@ -12,38 +12,127 @@ pub data HeldBack { visit: Name, reason: Reason }
 
 pub data Run { issued: List<Document> = [], held_back: List<HeldBack> = [] }
 
+// The visit is in the records, and this run didn't hold it back.
+spec fn Run.rebilled(self, id: Name, yard: Yard) -> Bool {
+  (any visit in yard.records.visits { visit.id == id })
+    and every held in @held_back { held.visit != id }
+}
+
 // Adds the new documents to the ledger, and returns them too. A visit that's in the ledger and not
 // in the records is left alone.
 pub fn rebill(edit books: Ledger, yard: Yard) -> Run {
   claim books.documents == old books.documents + result.issued
 
+  // For each visit that's rebilled, the invoices less the credit notes are exactly what's owed.
+  claim every visit in yard.records.visits {
+    if result.rebilled(visit.id, yard) { plan.settles(books.documents, [], visit, yard) }
+  }
+
+  // No other visit gets a document.
+  claim every document in result.issued { result.rebilled(document.visit, yard) }
+
   // Nothing is issued until it's known which visits are held back, since their lines will stand.
   var plans = yard.records.visits.map(visit => Plan(visit, books, yard))
   clashes.hold_back(edit plans, books, yard.records)
+  carry_out(edit books, plans, yard)
+}
 
+fn carry_out(edit books: Ledger, take plans: List<Plan>, yard: Yard) -> Run {
+  require plans.size == yard.records.visits.size
+  claim books.documents == old books.documents + result.issued
+  claim every at, visit in yard.records.visits {
+    result.rebilled(visit.id, yard) == ((old plans)[at] is :issue(_))
+  }
+
+  claim every document in result.issued { result.rebilled(document.visit, yard) }
+  claim every at, visit in yard.records.visits {
+    if (old plans)[at] is :issue(drafts) {
+      is_posted(drafts, visit.id, old books.documents, books.documents)
+    }
+  }
+
+  visits = yard.records.visits
   start = books.documents.size
   var held_back = List<HeldBack>()
   for at, decided in take plans {
-    visit = yard.records.visits[at]
-    match take decided {
-      :held_back(reason) => held_back.push(HeldBack { visit: visit.id, reason })
-      :issue(drafts) => for draft in take drafts {
-        issue(edit books, draft, visit, yard.records.as_of)
+    invariant (old books.documents).is_prefix_of(books.documents)
+    invariant every held in held_back {
+      any i in 0..at {
+        visits[i].id == held.visit and (old plans)[i] == :held_back(held.reason)
       }
+    }
+
+    invariant every i in 0..at {
+      (old plans)[i] is :issue(_) or any held in held_back { held.visit == visits[i].id }
+    }
+
+    invariant every n in start..books.documents.size {
+      any i in 0..at {
+        visits[i].id == books.documents[n].visit and (old plans)[i] is :issue(_)
+      }
+    }
+
+    invariant every i in 0..at {
+      if (old plans)[i] is :issue(drafts) {
+        is_posted(drafts, visits[i].id, old books.documents, books.documents)
+      }
+    }
+
+    invariant every i in at..visits.size {
+      is_posted([], visits[i].id, old books.documents, books.documents)
+    }
+
+    match take decided {
+      :held_back(reason) => held_back.push(HeldBack { visit: visits[at].id, reason })
+      :issue(drafts) => issue_all(edit books, drafts, visits[at].id, yard.records.as_of)
     }
   }
 
   Run { issued: copy books.documents[start..], held_back }
 }
 
-fn issue(edit books: Ledger, take draft: Draft, visit: Visit, date: Date) {
+// What the visit is charged has changed by just these drafts.
+spec fn is_posted(drafts: [Draft], visit: Name, before: [Document], after: [Document]) -> Bool {
+  every charge: Charge {
+    ledger.times_charged(after, visit, charge)
+      == ledger.times_charged(before, visit, charge) + plan.times_drafted(drafts, charge)
+  }
+}
+
+fn issue_all(edit books: Ledger, take drafts: List<Draft>, visit: Name, date: Date) {
+  claim (old books.documents).is_prefix_of(books.documents)
+  claim every n in old books.documents.size..books.documents.size {
+    books.documents[n].visit == visit
+  }
+
+  claim is_posted(old drafts, visit, old books.documents, books.documents)
+  claim every other: Name {
+    other == visit or is_posted([], other, old books.documents, books.documents)
+  }
+
+  for at, draft in take drafts {
+    invariant (old books.documents).is_prefix_of(books.documents)
+    invariant every n in old books.documents.size..books.documents.size {
+      books.documents[n].visit == visit
+    }
+
+    invariant is_posted((old drafts)[..at], visit, old books.documents, books.documents)
+    invariant every other: Name {
+      other == visit or is_posted([], other, old books.documents, books.documents)
+    }
+
+    issue(edit books, draft, visit, date)
+  }
+}
+
+fn issue(edit books: Ledger, take draft: Draft, visit: Name, date: Date) {
   kind: Kind = if draft.credits is none { :invoice } else { :credit_note }
   document = Document {
     kind,
     number: books.next_number(kind),
     credits: draft.credits,
     date,
-    visit: visit.id,
+    visit,
     container: draft.container,
     payer: draft.payer,
     lines: draft.lines,

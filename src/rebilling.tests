@@ -1,7 +1,7 @@
 import ./blame { Cause, Party }
 import ./money { Money }
 import ./documents { Item, Line, Payer }
-import ./records { Move, Records, Roll }
+import ./records { Move, Records, Roll, Visit }
 import ./samples { march, on_schedule, ruling }
 import ./statement { Statement }
 import ./stories { Story }
