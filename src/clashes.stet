@@ -1,50 +1,201 @@
 // Finds the visits that may have been invoiced already, under another visit's id. If that other
 // visit isn't being rebilled, nothing would credit those lines, and they'd be billed again.
 import time { Date }
+import ./documents { Item }
 import ./ledger { Billed, Ledger }
 import ./plan { Draft, Plan }
 import ./records { Name, Records, Visit }
+import ./yard { Yard }
+
+// This line would charge the visit's container again: it's for a day of the stay, or it's a lump
+// sum that's late enough to include one.
+pub spec fn overlaps(billed: Billed, visit: Visit, as_of: Date) -> Bool {
+  billed.container == visit.container and match billed.charge.line.item {
+    :storage(date) => not (date < visit.gate_in or date > (visit.left else as_of))
+    :lump_sum(_) => billed.date >= visit.booked or billed.date >= visit.gate_in
+    :move(_) => false
+  }
+}
+
+// None of the lines that stand under `other` overlaps the visit.
+pub spec fn is_clear_of(other: Name, visit: Visit, books: Ledger, as_of: Date) -> Bool {
+  every billed in books.billed(other) { not overlaps(billed, visit, as_of) }
+}
+
+// The item stands under `other`, and overlaps the visit or has the id of one of its moves.
+pub spec fn is_clash(other: Name, item: Item, visit: Visit, books: Ledger, as_of: Date) -> Bool {
+  any billed in books.billed(other) {
+    billed.charge.line.item == item
+      and billed.container == visit.container
+      and (overlaps(billed, visit, as_of)
+        or (item is :move(id) and any move in visit.moves { move.id == id }))
+  }
+}
+
+pub spec fn is_planned(id: Name, plans: [Plan], visits: [Visit]) -> Bool {
+  any at, visit in visits { visit.id == id and plans.get(at) is some(:issue(_)) }
+}
 
 // There's a plan for each of the records' visits, in the same order.
-pub fn hold_back(edit plans: List<Plan>, books: Ledger, given: Records) {
-  require plans.size == given.visits.size
-  claim plans.size == given.visits.size
-  claim every at in 0..plans.size {
-    plans[at] == (old plans)[at] or plans[at] is :held_back(:billed_elsewhere(_, _))
+pub fn hold_back(edit plans: List<Plan>, books: Ledger, yard: Yard) {
+  require plans.size == yard.records.visits.size
+  claim plans.size == yard.records.visits.size
+  claim every at, visit in yard.records.visits {
+    plans[at] == (old plans)[at]
+      or (plans[at] is :held_back(:billed_elsewhere(other, item))
+        and not is_planned(other, plans, yard.records.visits)
+        and is_clash(other, item, visit, books, yard.records.as_of))
   }
 
+  claim every other: Name {
+    is_planned(other, plans, yard.records.visits) or is_checked(other, plans, books, yard.records)
+  }
+
+  given = yard.records
   positions = positions_by_container(given.visits)
   var unsettled = left_alone(plans, books, given.visits)
   while unsettled.pop() is some(other) {
-    for billed in books.billed(other) {
-      for at in positions.get(billed.container) else [] {
-        visit = given.visits[at]
-        if plans[at] is :issue(drafts) and may_be_for(billed, visit, drafts, books, given.as_of) {
-          plans[at] = :held_back(:billed_elsewhere(other, billed.charge.line.item))
+    invariant plans.size == given.visits.size
+    invariant every at, visit in given.visits {
+      plans[at] == (old plans)[at]
+        or (plans[at] is :held_back(:billed_elsewhere(id, item))
+          and not is_planned(id, plans, given.visits)
+          and is_clash(id, item, visit, books, given.as_of))
+    }
 
-          // This visit's own lines now stay as they are too, and may hold back another.
-          unsettled.push(visit.id)
+    invariant every id in unsettled { not is_planned(id, plans, given.visits) }
+    invariant every id: Name {
+      is_planned(id, plans, given.visits)
+        or unsettled.has(id)
+        or is_checked(id, plans, books, given)
+    }
+
+    // The lines of each visit that this holds back stay as they are too, and may hold back another.
+    unsettled.append(hold_back_for(other, edit plans, positions, books, yard))
+  }
+}
+
+// Each visit that's still to be rebilled is clear of `other`.
+pub spec fn is_checked(other: Name, plans: [Plan], books: Ledger, given: Records) -> Bool {
+  every at, visit in given.visits {
+    if plans.get(at) is some(:issue(_)) { is_clear_of(other, visit, books, given.as_of) }
+  }
+}
+
+// Holds back the visits that a line under `other` may be for, and returns their ids.
+fn hold_back_for(
+  other: Name,
+  edit plans: List<Plan>,
+  positions: Positions,
+  books: Ledger,
+  yard: Yard,
+) -> List<Name> {
+  require plans.size == yard.records.visits.size
+  proved require lists_each(positions, yard.records.visits)
+  claim plans.size == yard.records.visits.size
+  claim every at, visit in yard.records.visits {
+    plans[at] == (old plans)[at]
+      or (result.has(visit.id)
+        and plans[at] is :held_back(:billed_elsewhere(id, item))
+        and id == other
+        and is_clash(other, item, visit, books, yard.records.as_of))
+  }
+
+  claim every id in result { not is_planned(id, plans, yard.records.visits) }
+  claim is_checked(other, plans, books, yard.records)
+
+  given = yard.records
+  lines = books.billed(other)
+  var held = List<Name>()
+  for done, billed in lines {
+    invariant plans.size == given.visits.size
+    invariant every at, visit in given.visits {
+      plans[at] == (old plans)[at]
+        or (held.has(visit.id)
+          and plans[at] is :held_back(:billed_elsewhere(id, item))
+          and id == other
+          and is_clash(other, item, visit, books, given.as_of))
+    }
+
+    invariant every id in held { not is_planned(id, plans, given.visits) }
+    invariant every at, visit in given.visits {
+      if plans[at] is :issue(_) {
+        every n in 0..done { not overlaps(lines[n], visit, given.as_of) }
+      }
+    }
+
+    nearby = positions.get(billed.container) else []
+    for tried, at in nearby {
+      invariant plans.size == given.visits.size
+      invariant every i, visit in given.visits {
+        plans[i] == (old plans)[i]
+          or (held.has(visit.id)
+            and plans[i] is :held_back(:billed_elsewhere(id, item))
+            and id == other
+            and is_clash(other, item, visit, books, given.as_of))
+      }
+
+      invariant every id in held { not is_planned(id, plans, given.visits) }
+      invariant every i, visit in given.visits {
+        if plans[i] is :issue(_) {
+          every n in 0..done { not overlaps(lines[n], visit, given.as_of) }
         }
+      }
+
+      invariant every i, visit in given.visits {
+        if plans[i] is :issue(_) and nearby[..tried].has(i) {
+          not overlaps(billed, visit, given.as_of)
+        }
+      }
+
+      visit = given.visits[at]
+      if plans[at] is :issue(drafts) and may_be_for(billed, visit, drafts, books, given.as_of) {
+        plans[at] = :held_back(:billed_elsewhere(other, billed.charge.line.item))
+        held.push(visit.id)
       }
     }
   }
+
+  held
 }
 
 // The ids of the invoiced visits that are held back, or aren't in the records.
 fn left_alone(plans: [Plan], books: Ledger, visits: [Visit]) -> List<Name> {
   require plans.size == visits.size
+  claim every id in result { not is_planned(id, plans, visits) }
+  claim every id: Name {
+    is_planned(id, plans, visits) or result.has(id) or books.billed(id).is_empty()
+  }
 
   var rebilled = Set<Name>()
   for at, visit in visits {
+    invariant every id: Name {
+      rebilled.has(id) == any i in 0..at { visits[i].id == id and plans[i] is :issue(_) }
+    }
+
     if plans[at] is :issue(_) { rebilled.add(visit.id) }
   }
 
   books.visits().filter(id => not rebilled.has(id))
 }
 
-fn positions_by_container(visits: [Visit]) -> Map<Name, List<Size>> {
-  var positions = Map<Name, List<Size>>()
-  for at, visit in visits { positions.get_or_insert(visit.container, []).push(at) }
+// Where each container's visits are in the records.
+type Positions = Map<Name, List<Size>>
+
+spec fn lists_each(positions: Positions, visits: [Visit]) -> Bool {
+  every at, visit in visits { (positions.get(visit.container) else []).has(at) }
+}
+
+fn positions_by_container(visits: [Visit]) -> Positions {
+  claim lists_each(result, visits)
+
+  var positions = Positions()
+  for at, visit in visits {
+    invariant lists_each(positions, visits[..at])
+
+    positions.get_or_insert(visit.container, []).push(at)
+  }
+
   positions
 }
 

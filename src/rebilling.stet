@@ -31,9 +31,18 @@ pub fn rebill(edit books: Ledger, yard: Yard) -> Run {
   // No other visit gets a document.
   claim every document in result.issued { result.rebilled(document.visit, yard) }
 
+  // Nor is a rebilled visit's storage standing under one of those, whose lines were left alone.
+  claim every visit in yard.records.visits {
+    every other: Name {
+      if result.rebilled(visit.id, yard) and not result.rebilled(other, yard) {
+        clashes.is_clear_of(other, visit, old books, yard.records.as_of)
+      }
+    }
+  }
+
   // Nothing is issued until it's known which visits are held back, since their lines will stand.
   var plans = yard.records.visits.map(visit => Plan(visit, books, yard))
-  clashes.hold_back(edit plans, books, yard.records)
+  clashes.hold_back(edit plans, books, yard)
   carry_out(edit books, plans, yard)
 }
 
