@@ -62,6 +62,9 @@ pub type Ledger {
       times_standing(@standing, visit, charge) == times_charged(@documents, visit, charge)
     }
   }
+  claim every visit, date in @last_dates {
+    any document in @documents { document.visit == visit and document.date == date }
+  }
   claim every _, lines in @standing {
     every billed in lines {
       any document in @documents { is_from(billed, document) }

@@ -81,8 +81,27 @@ pub spec fn settles(history: [Document], drafts: [Draft], visit: Visit, yard: Ya
   }
 }
 
+// The visit's documents need no correcting.
+pub spec fn is_right(books: Ledger, visit: Visit, yard: Yard) -> Bool {
+  settles(books.documents, [], visit, yard)
+    and every billed in books.billed(visit.id) { billed.container == visit.container }
+}
+
+// The reason is true of the visit, taken by itself. How large a total is isn't claimed.
+pub spec fn has_reason(reason: Reason, visit: Visit, books: Ledger, yard: Yard) -> Bool {
+  match reason {
+    :undecided(why) => Statement(yard, visit) fails found and found == why
+    :billed_later(date) => date > yard.records.as_of
+      and any document in books.documents { document.visit == visit.id and document.date == date }
+    :billed_elsewhere(_, _) => false
+    :too_large => true
+  }
+}
+
 pub fn Plan.new(visit: Visit, books: Ledger, yard: Yard) -> Plan {
   claim if result is :issue(drafts) { settles(books.documents, drafts, visit, yard) }
+  claim if result is :issue(drafts) and is_right(books, visit, yard) { drafts.is_empty() }
+  claim if result is :held_back(reason) { has_reason(reason, visit, books, yard) }
 
   drafts = drafts_for(visit, books, yard) catch reason { return :held_back(reason) }
   :issue(drafts)
@@ -91,6 +110,8 @@ pub fn Plan.new(visit: Visit, books: Ledger, yard: Yard) -> Plan {
 // One credit note for each invoice that has a wrong line, and then one invoice for each payer.
 fn drafts_for(visit: Visit, books: Ledger, yard: Yard) -> List<Draft> {
   claim if succeeds { settles(books.documents, result, visit, yard) }
+  claim if fails reason { has_reason(reason, visit, books, yard) }
+  claim if succeeds and is_right(books, visit, yard) { result.is_empty() }
 
   // An old export of the records mustn't undo what a newer one billed.
   if books.last_issued(visit.id) is some(date) and date > yard.records.as_of {
@@ -113,6 +134,8 @@ fn credit_notes(wrong: [Billed]) -> List<Draft> {
   claim every charge: Charge {
     times_drafted(result, charge) == -wrong.count(billed => billed.charge == charge)
   }
+
+  claim if wrong.is_empty() { result.is_empty() }
 
   var drafts = List<Draft>()
   groups = wrong.group_by(billed => billed.invoice)
@@ -155,6 +178,9 @@ fn invoices(missing: [Charge], container: Name) -> List<Draft> {
       times_drafted(result, charge) == missing.count(each => each == charge)
     }
   }
+
+  claim succeeds or fails :too_large
+  claim if missing.is_empty() { succeeds and result.is_empty() }
 
   var drafts = List<Draft>()
   groups = missing.group_by(charge => charge.payer)
@@ -220,6 +246,13 @@ data Corrections { to_credit: List<Billed>, to_invoice: List<Charge> }
 // An invoice that names another container is replaced, or that container could be charged twice.
 fn corrections(billed: [Billed], due: [Charge], container: Name) -> Corrections {
   claim every each in result.to_credit { billed.has(each) }
+  claim if billed.all(each => each.container == container)
+      and (every charge: Charge {
+        billed.count(each => each.charge == charge) == due.count(each => each == charge)
+      }) {
+    result.to_credit.is_empty() and result.to_invoice.is_empty()
+  }
+
   claim every charge: Charge {
     billed.count(each => each.charge == charge)
         - result.to_credit.count(each => each.charge == charge)

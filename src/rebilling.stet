@@ -40,6 +40,26 @@ pub fn rebill(edit books: Ledger, yard: Yard) -> Run {
     }
   }
 
+  // A visit whose documents are right gets no more.
+  claim every visit in yard.records.visits {
+    if plan.is_right(old books, visit, yard) {
+      every document in result.issued { document.visit != visit.id }
+    }
+  }
+
+  // A visit is only held back for the reason that's given.
+  claim every held in result.held_back {
+    any visit in yard.records.visits {
+      visit.id == held.visit
+        and if held.reason is :billed_elsewhere(other, item) {
+          not result.rebilled(other, yard)
+            and clashes.is_clash(other, item, visit, old books, yard.records.as_of)
+        } else {
+          plan.has_reason(held.reason, visit, old books, yard)
+        }
+    }
+  }
+
   // Nothing is issued until it's known which visits are held back, since their lines will stand.
   var plans = yard.records.visits.map(visit => Plan(visit, books, yard))
   clashes.hold_back(edit plans, books, yard)
@@ -53,7 +73,18 @@ fn carry_out(edit books: Ledger, take plans: List<Plan>, yard: Yard) -> Run {
     result.rebilled(visit.id, yard) == ((old plans)[at] is :issue(_))
   }
 
-  claim every document in result.issued { result.rebilled(document.visit, yard) }
+  claim every document in result.issued {
+    any at, visit in yard.records.visits {
+      visit.id == document.visit and (old plans)[at] is :issue(drafts) and drafts.size > 0
+    }
+  }
+
+  claim every held in result.held_back {
+    any at, visit in yard.records.visits {
+      visit.id == held.visit and (old plans)[at] == :held_back(held.reason)
+    }
+  }
+
   claim every at, visit in yard.records.visits {
     if (old plans)[at] is :issue(drafts) {
       is_posted(drafts, visit.id, old books.documents, books.documents)
@@ -77,7 +108,9 @@ fn carry_out(edit books: Ledger, take plans: List<Plan>, yard: Yard) -> Run {
 
     invariant every n in start..books.documents.size {
       any i in 0..at {
-        visits[i].id == books.documents[n].visit and (old plans)[i] is :issue(_)
+        visits[i].id == books.documents[n].visit
+          and (old plans)[i] is :issue(drafts)
+          and drafts.size > 0
       }
     }
 
@@ -114,6 +147,7 @@ fn issue_all(edit books: Ledger, take drafts: List<Draft>, visit: Name, date: Da
     books.documents[n].visit == visit
   }
 
+  claim books.documents.size == old books.documents.size + old drafts.size
   claim is_posted(old drafts, visit, old books.documents, books.documents)
   claim every other: Name {
     other == visit or is_posted([], other, old books.documents, books.documents)
