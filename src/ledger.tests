@@ -61,3 +61,13 @@ test "a ledger reads back from its JSON" {
   books = Ledger(each([], [invoice("1", lines), credit("2", "1", lines)]))
   expect Ledger.from_json(books.to_json()).documents == books.documents
 }
+
+test "a visit's last date is its latest, in whatever order its documents are listed" {
+  books = Ledger([invoice("1", []), Document { ..invoice("2", []), date: march(19) }])
+  expect books.last_issued("V1") == march(20)
+}
+
+test "a field that saving would lose is refused" {
+  noted = Ledger([invoice("1", [day(8)])]).to_json().replace(`"kind"`, `"note":"paid","kind"`)
+  expect Ledger.from_json(noted) fails json.Error { .. }
+}

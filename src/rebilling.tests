@@ -131,6 +131,7 @@ test "a move isn't billed again under a new id, even if the stay had only free d
   var books = Ledger([]), given = on_schedule()
   given.tariffs[0].free_days = 8
   given.visits[0].moves = [Move { id: "M", date: march(10), kind: :load }]
+  given.as_of = march(each(10, 31))
   expect issued(edit books, given) == ["INV-000001 Acme Tea 120.00"]
 
   given.visits[0].id = "V2"

@@ -106,3 +106,40 @@ test "only a delay with extra days needs a ruling, and a shipper's own roll does
   given.rulings = [ruling("R", :shipper)]
   expect delays_in(given) == "R 11-17"
 }
+
+test "a change on the day of a roll is a delay of its own, on the old ship and on the new" {
+  var given = leaving_on(19)
+  given.sailings[0].changes = [change("A late", 10, 12)]
+  given.sailings[1].changes = [change("B late", 10, 19)]
+  given.visits[0].rolls = [roll("R", 10, "B")]
+  expect delays_in(given) == "A late 11-12*, R 13-17*, B late 18-19*"
+}
+
+test "rolls count in order of date, however they're listed" {
+  var given = leaving_on(24)
+  given.visits[0].rolls = [roll("second", 17, "C"), roll("first", 10, "B")]
+  expect delays_in(given) == "first 11-17*, second 18-24*"
+}
+
+test "a container that was ready stays so, though it's held over the next ship's cutoff" {
+  var given = leaving_on(19)
+  given.visits[0].holds = [Hold { id: "H", placed: march(14), released: march(18) }]
+  given.visits[0].rolls = [roll("R", 10, "B")]
+  given.sailings[1].changes = [change("B late", 14, 19)]
+  expect delays_in(given) == "R 11-17*, B late 18-19*, H 14-18"
+}
+
+test "a cutoff that was put back counts, whether that was before the booking or after" {
+  var given = leaving_on(17)
+  given.visits[0].booked = march(each(2, 6))
+  given.visits[0].ready = march(10)
+  given.sailings[0].changes = [change("late", 5, 12)]
+  given.visits[0].rolls = [roll("R", 12, "B")]
+  expect delays_in(given).ends_with("R 13-17*")
+}
+
+test "a change can't give back the days before it was announced" {
+  var given = leaving_on(17)
+  given.sailings[0].changes = [change("mistaken", 8, 2), change("corrected", 9, 17)]
+  expect delays_in(given) == "corrected 9-17*"
+}

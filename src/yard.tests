@@ -1,4 +1,4 @@
-import ./records { Hold, Roll, Ruling }
+import ./records { Hold, Move, Roll, Ruling }
 import ./samples { change, march, on_schedule, ruling }
 
 fn check_after(alter: fn(edit Records)) {
@@ -65,4 +65,42 @@ test "a visit gets the tariff that was in force at its gate-in" {
   }
 
   expect Yard(revised).tariff(revised.visits[0]).from == march(3)
+}
+
+test "a container can't come back while it's still in the yard" {
+  expect check_after(records => {
+    records.visits[0].left = none
+    records.visits.push(Visit { ..records.visits[0], id: "V2", gate_in: march(31) })
+  }) fails :overlapping_visits("V1", "V2")
+}
+
+test "a visit can't have two moves with one id" {
+  move = Move { id: "M", date: march(5), kind: :shift }
+  expect check_after(records => records.visits[0].moves = [move, move]) fails :repeated_id("M")
+}
+
+type Dated = booking | gate_in | papers | change | roll | hold | release | move | ruling
+
+fn set_date(edit given: Records, event: Dated, day: Int) {
+  date = march(day)
+  edit visit = given.visits[0]
+  visit.left = none
+  visit.holds = [Hold { id: "H", placed: march(5) }]
+  match event {
+    :booking => visit.booked = date
+    :gate_in => visit.gate_in = date
+    :papers => visit.ready = date
+    :change => given.sailings[0].changes = [change("C", day, 40)]
+    :roll => visit.rolls = [Roll { id: "R", date }]
+    :hold => visit.holds[0].placed = date
+    :release => visit.holds[0].released = date
+    :move => visit.moves = [Move { id: "M", date, kind: :shift }]
+    :ruling => given.rulings = [Ruling { delay: "H", date, cause: :line }]
+  }
+}
+
+test "any event may be dated as_of, and none may be later" {
+  event = each(Dated.all)
+  expect check_after(records => set_date(edit records, event, 31)) succeeds
+  expect check_after(records => set_date(edit records, event, 32)) fails :after_as_of(_, _)
 }
