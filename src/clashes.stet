@@ -7,7 +7,7 @@ import ./plan { Draft, Plan }
 import ./records { Name, Records, Visit }
 import ./yard { Yard }
 
-// This line would charge the visit's container again: it's for a day of the stay, or it's a lump
+// This line may charge the visit's container again: it's for a day of the stay, or it's a lump
 // sum that's late enough to include one.
 pub spec fn overlaps(billed: Billed, visit: Visit, as_of: Date) -> Bool {
   billed.container == visit.container and match billed.charge.line.item {
@@ -32,6 +32,7 @@ pub spec fn is_clash(other: Name, item: Item, visit: Visit, books: Ledger, as_of
   }
 }
 
+// The visit is in the records, and is still to be rebilled.
 pub spec fn is_planned(id: Name, plans: [Plan], visits: [Visit]) -> Bool {
   any at, visit in visits { visit.id == id and plans.get(at) is some(:issue(_)) }
 }
@@ -55,7 +56,6 @@ pub fn hold_back(edit plans: List<Plan>, books: Ledger, yard: Yard) {
   positions = positions_by_container(given.visits)
   var unsettled = left_alone(plans, books, given.visits)
   while unsettled.pop() is some(other) {
-    invariant plans.size == given.visits.size
     invariant every at, visit in given.visits {
       plans[at] == (old plans)[at]
         or (plans[at] is :held_back(:billed_elsewhere(id, item))
@@ -82,6 +82,26 @@ pub spec fn is_checked(other: Name, plans: [Plan], books: Ledger, given: Records
   }
 }
 
+// The only change to the plans is that the visits in `held` are held back for a clash with `other`.
+spec fn has_held(
+  held: [Name],
+  other: Name,
+  before: [Plan],
+  after: [Plan],
+  books: Ledger,
+  given: Records,
+) -> Bool {
+  before.size == after.size == given.visits.size
+    and (every id in held { not is_planned(id, after, given.visits) })
+    and every at, visit in given.visits {
+      after[at] == before[at]
+        or (held.has(visit.id)
+          and after[at] is :held_back(:billed_elsewhere(id, item))
+          and id == other
+          and is_clash(other, item, visit, books, given.as_of))
+    }
+}
+
 // Holds back the visits that a line under `other` may be for, and returns their ids.
 fn hold_back_for(
   other: Name,
@@ -92,32 +112,14 @@ fn hold_back_for(
 ) -> List<Name> {
   require plans.size == yard.records.visits.size
   proved require lists_each(positions, yard.records.visits)
-  claim plans.size == yard.records.visits.size
-  claim every at, visit in yard.records.visits {
-    plans[at] == (old plans)[at]
-      or (result.has(visit.id)
-        and plans[at] is :held_back(:billed_elsewhere(id, item))
-        and id == other
-        and is_clash(other, item, visit, books, yard.records.as_of))
-  }
-
-  claim every id in result { not is_planned(id, plans, yard.records.visits) }
+  claim has_held(result, other, old plans, plans, books, yard.records)
   claim is_checked(other, plans, books, yard.records)
 
   given = yard.records
   lines = books.billed(other)
   var held = List<Name>()
   for done, billed in lines {
-    invariant plans.size == given.visits.size
-    invariant every at, visit in given.visits {
-      plans[at] == (old plans)[at]
-        or (held.has(visit.id)
-          and plans[at] is :held_back(:billed_elsewhere(id, item))
-          and id == other
-          and is_clash(other, item, visit, books, given.as_of))
-    }
-
-    invariant every id in held { not is_planned(id, plans, given.visits) }
+    invariant has_held(held, other, old plans, plans, books, given)
     invariant every at, visit in given.visits {
       if plans[at] is :issue(_) {
         every n in 0..done { not overlaps(lines[n], visit, given.as_of) }
@@ -126,25 +128,11 @@ fn hold_back_for(
 
     nearby = positions.get(billed.container) else []
     for tried, at in nearby {
-      invariant plans.size == given.visits.size
-      invariant every i, visit in given.visits {
-        plans[i] == (old plans)[i]
-          or (held.has(visit.id)
-            and plans[i] is :held_back(:billed_elsewhere(id, item))
-            and id == other
-            and is_clash(other, item, visit, books, given.as_of))
-      }
-
-      invariant every id in held { not is_planned(id, plans, given.visits) }
+      invariant has_held(held, other, old plans, plans, books, given)
       invariant every i, visit in given.visits {
         if plans[i] is :issue(_) {
-          every n in 0..done { not overlaps(lines[n], visit, given.as_of) }
-        }
-      }
-
-      invariant every i, visit in given.visits {
-        if plans[i] is :issue(_) and nearby[..tried].has(i) {
-          not overlaps(billed, visit, given.as_of)
+          (every n in 0..done { not overlaps(lines[n], visit, given.as_of) })
+            and not (nearby[..tried].has(i) and overlaps(billed, visit, given.as_of))
         }
       }
 

@@ -100,8 +100,6 @@ pub fn Ledger.post(edit self, take document: Document) {
     proof canceling_subtracts(before, after, canceled)
     prove every charge: Charge {
       canceled.count(each => each.1 == charge) == -times_in(document, document.visit, charge)
-    } by {
-      cases charge.payer == payer
     }
 
     @standing[document.visit] = after
@@ -113,12 +111,6 @@ pub fn Ledger.post(edit self, take document: Document) {
       charge: Charge { payer, line },
     })
 
-    prove every charge: Charge {
-      added.count(billed => billed.charge == charge) == times_in(document, document.visit, charge)
-    } by {
-      cases charge.payer == payer
-    }
-
     @standing.get_or_insert(document.visit, []).append(added)
   }
 
@@ -127,8 +119,6 @@ pub fn Ledger.post(edit self, take document: Document) {
       times_standing(@standing, visit, charge)
         == times_standing(had, visit, charge) + times_in(document, visit, charge)
     }
-  } by {
-    cases visit == document.visit
   }
 
   if serial_of(document) is some(serial) {
@@ -156,30 +146,14 @@ proof fn canceling_subtracts(before: [Billed], after: [Billed], canceled: [(Name
 
   had = before.map(billed => (billed.invoice, billed.charge))
   kept = after.map(billed => (billed.invoice, billed.charge))
-  prove every key: (Name, Charge) {
-    had.count_of(key) == before.count(billed => (billed.invoice, billed.charge) == key)
-  }
 
   prove every key: (Name, Charge) {
     kept.count_of(key) == after.count(billed => (billed.invoice, billed.charge) == key)
   }
 
-  prove every key: (Name, Charge) {
-    canceled.count_of(key) == canceled.count(each => each == key)
-  }
-
-  prove every key: (Name, Charge) { had.count_of(key) == (kept + canceled).count_of(key) }
   prove is_permutation(had, kept + canceled)
   prove every charge: Charge {
     had.count(each => each.1 == charge) == (kept + canceled).count(each => each.1 == charge)
-  }
-
-  prove every charge: Charge {
-    had.count(each => each.1 == charge) == before.count(billed => billed.charge == charge)
-  }
-
-  prove every charge: Charge {
-    kept.count(each => each.1 == charge) == after.count(billed => billed.charge == charge)
   }
 }
 

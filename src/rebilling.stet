@@ -154,15 +154,11 @@ fn issue_all(edit books: Ledger, take drafts: List<Draft>, visit: Name, date: Da
   }
 
   for at, draft in take drafts {
-    invariant (old books.documents).is_prefix_of(books.documents)
     invariant every n in old books.documents.size..books.documents.size {
       books.documents[n].visit == visit
     }
 
     invariant is_posted((old drafts)[..at], visit, old books.documents, books.documents)
-    invariant every other: Name {
-      other == visit or is_posted([], other, old books.documents, books.documents)
-    }
 
     issue(edit books, draft, visit, date)
   }

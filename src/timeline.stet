@@ -42,10 +42,6 @@ fn Waits.new(plan: Schedule) -> Waits {
     }
 
     invariant every at, span in spans {
-      span.id == plan.notices[at].id and span.is_ready_and_waiting == plan.notices[at].was_ready
-    }
-
-    invariant every at, span in spans {
       every day: DayNumber { (span.first <= day) == plan.was_due_before(at, day) }
     }
 
@@ -121,23 +117,7 @@ pub fn Timeline.stay(self, yard: Yard) -> Stay {
   }
 
   var delays = List<Delay>()
-  for done, span in @spans {
-    invariant every delay in delays {
-      any each in @spans {
-        each.first <= delay.first and delay.last <= each.last and yard.cause(each.id) == delay.cause
-      }
-    }
-
-    invariant every at in 0..done {
-      every day in max(@first, @planned_departure + 1)..=@last {
-        if @spans[at].covers(day)
-            and @spans[at].is_ready_and_waiting
-            and yard.cause(@spans[at].id) != :shipper {
-          any delay in delays { delay.protects_shipper and delay.first <= day <= delay.last }
-        }
-      }
-    }
-
+  for span in @spans {
     first = max(span.first, max(@first, @planned_departure + 1))
     last = min(span.last, @last)
     if first > last { continue }
