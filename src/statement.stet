@@ -60,6 +60,10 @@ pub fn Statement.new(yard: Yard, visit: Visit) -> Statement {
       and result.moves == handling.price_moves(visit.moves, own, yard.tariff(visit), yard)
   }
 
+  claim if succeeds {
+    timeline.is_faithful(Timeline(yard, visit).stay(yard), Schedule(yard, visit), visit.holds, yard)
+  }
+
   // Nobody pays for a day that they didn't cause.
   claim if succeeds {
     every day in result.days {

@@ -1,6 +1,6 @@
 // Works out a container's delays from its schedule and its holds.
 import time { DayNumber }
-import ./blame { Delay, Party }
+import ./blame { Cause, Delay, Party }
 import ./records { Hold, Name, Visit }
 import ./schedule { Schedule }
 import ./storage { Stay }
@@ -63,6 +63,16 @@ fn Waits.new(plan: Schedule) -> Waits {
   Waits { planned, spans }
 }
 
+spec fn blames(spans: [Span], cause: Cause, day: Int, yard: Yard) -> Bool {
+  any span in spans { span.covers(day) and yard.cause(span.id) == cause }
+}
+
+spec fn protects(spans: [Span], day: Int, yard: Yard) -> Bool {
+  any span in spans {
+    span.covers(day) and span.is_ready_and_waiting and yard.cause(span.id) != :shipper
+  }
+}
+
 pub type Timeline {
   first: DayNumber,
   last: DayNumber,
@@ -72,6 +82,21 @@ pub type Timeline {
 
 // The visit has to be one of the yard's.
 pub fn Timeline.new(yard: Yard, visit: Visit) -> Timeline {
+  claim every day: DayNumber {
+    (day > result.planned_departure) == Schedule(yard, visit).is_extra(day)
+  }
+
+  claim every day: DayNumber {
+    protects(result.spans, day, yard) == Schedule(yard, visit).waits_for_ship(yard, day)
+  }
+
+  claim every day: DayNumber {
+    every cause: Cause {
+      blames(result.spans, cause, day, yard)
+        == has_cause(cause, day, Schedule(yard, visit), visit.holds, yard)
+    }
+  }
+
   waits = Waits(Schedule(yard, visit))
   holds = visit.holds.map(hold => Span {
     id: hold.id,
@@ -79,6 +104,20 @@ pub fn Timeline.new(yard: Yard, visit: Visit) -> Timeline {
     last: if hold.released is some(released) { released.day_number() } else { open_ended },
     is_ready_and_waiting: false,
   })
+
+  prove every day: DayNumber {
+    every cause: Cause {
+      blames(holds, cause, day, yard)
+        == any hold in visit.holds { is_held(hold, day) and yard.cause(hold.id) == cause }
+    }
+  }
+
+  prove every day: DayNumber {
+    every cause: Cause {
+      blames(waits.spans + holds, cause, day, yard)
+        == (blames(waits.spans, cause, day, yard) or blames(holds, cause, day, yard))
+    }
+  }
 
   Timeline {
     first: visit.gate_in.day_number(),
@@ -116,6 +155,20 @@ pub fn Timeline.stay(self, yard: Yard) -> Stay {
     }
   }
 
+  claim if succeeds {
+    every day in max(@first, @planned_departure + 1)..=@last {
+      result.is_protected(day) == protects(@spans, day, yard)
+    }
+  }
+
+  claim if succeeds {
+    every day in max(@first, @planned_departure + 1)..=@last {
+      every cause: Cause {
+        is_delayed(result, cause, day) == blames(@spans, cause, day, yard)
+      }
+    }
+  }
+
   var delays = List<Delay>()
   for span in @spans {
     first = max(span.first, max(@first, @planned_departure + 1))
@@ -135,18 +188,34 @@ spec fn is_held(hold: Hold, day: Int) -> Bool {
     and not (hold.released is some(released) and released.day_number() < day)
 }
 
-spec fn is_ruled_against(party: Party, delay: Str, yard: Yard) -> Bool {
-  yard.cause(delay) is some(cause) and cause.party() == party
-}
-
 // A planned day is the shipper's. An extra one can only be the party's if it's ruled to have caused
 // the notice that added that day, or a hold that covers it.
 pub spec fn answers_for(party: Party, day: Int, plan: Schedule, holds: [Hold], yard: Yard) -> Bool {
   if not plan.is_extra(day) { return party == :shipper }
-  (any at, notice in plan.notices {
-    plan.adds_day(at, day) and is_ruled_against(party, notice.id, yard)
-  })
-    or any hold in holds {
-      is_held(hold, day) and is_ruled_against(party, hold.id, yard)
-    }
+  any cause: Cause {
+    cause.party() == party and has_cause(cause, day, plan, holds, yard)
+  }
+}
+
+// The notice that added this day, or a hold that covers it, is ruled to have this cause.
+pub spec fn has_cause(cause: Cause, day: Int, plan: Schedule, holds: [Hold], yard: Yard) -> Bool {
+  (any at, notice in plan.notices { plan.adds_day(at, day) and yard.cause(notice.id) == cause })
+    or any hold in holds { is_held(hold, day) and yard.cause(hold.id) == cause }
+}
+
+// On each day the stay has just the delays that the schedule and the holds give it, so the
+// precedence table sees every cause, and relief is for a ship's delay alone.
+pub spec fn is_faithful(stay: Stay, plan: Schedule, holds: [Hold], yard: Yard) -> Bool {
+  every day in stay.first..=stay.last {
+    (day > stay.planned_departure) == plan.is_extra(day)
+      and stay.is_protected(day) == plan.waits_for_ship(yard, day)
+      and every cause: Cause {
+        day <= stay.planned_departure
+          or is_delayed(stay, cause, day) == has_cause(cause, day, plan, holds, yard)
+      }
+  }
+}
+
+spec fn is_delayed(stay: Stay, cause: Cause, day: Int) -> Bool {
+  any delay in stay.delays { delay.first <= day <= delay.last and delay.cause == cause }
 }

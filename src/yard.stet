@@ -99,7 +99,18 @@ pub fn Yard.tariff(self, visit: Visit) -> Tariff {
 }
 
 // Returns none if there's no ruling on the delay yet.
-pub fn Yard.cause(self, delay: Str) -> Cause? { @causes.get(delay) }
+pub fn Yard.cause(self, delay: Str) -> Cause? {
+  claim (result is none) == every ruling in @records.rulings { ruling.delay != delay }
+  claim if result is some(cause) {
+    any ruling in @records.rulings {
+      ruling.delay == delay
+        and ruling.cause == cause
+        and every other in @records.rulings { other.delay != delay or other.date <= ruling.date }
+    }
+  }
+
+  @causes.get(delay)
+}
 
 spec fn has_started(tariff: Tariff, visit: Visit) -> Bool {
   tariff.container_type == visit.container_type and tariff.from <= visit.gate_in
