@@ -32,7 +32,8 @@ prints the new documents and adds them to the ledger, and `show` prints all that
 [src/records.stet](src/records.stet) says which may be left out. A ledger is a JSON list of
 documents, and a new one is `[]`. Put what was invoiced already in it, under the visit's id, as
 [examples/ledger.json](examples/ledger.json) does. A line's item is `{"storage": DATE}`,
-`{"move": ID}` or `{"lump_sum": TEXT}`.
+`{"move": ID}` or `{"lump_sum": TEXT}`. A visit that may be invoiced under another id is held back
+until that id is corrected, or that other visit can be rebilled too.
 
 ## The library
 It's all of src/ but main.stet, and it uses no files and no clock.
@@ -58,30 +59,51 @@ fn rebill_json(records_json: [u8], ledger_json: [u8]) -> Text {
 `Statement(checked, visit)`, in src/statement.stet, gives one visit's days and moves.
 
 ## What's proved, and what's only tested
-Proved, given a stay's dates, its tariff and its delays:
-- Each day appears once, and is free, waived or charged to one party. Pricing fails only if an extra
-  day has no delay.
-- A day's rate depends only on how far into the stay it is, and never falls.
+The proofs cover the calls that return. None says that the program can't panic or run out of memory.
+
+### Statements
+Proved of every statement that's made:
+- It has each day from gate-in until the container left, once, and each is free, waived or charged
+  to one party. It has each of the visit's moves once, at the tariff's price.
+- Its tariff is the one that was in force at gate-in. A day's rate depends only on how far into the
+  stay it is, and never falls.
 - The shipper pays for the planned days that aren't free, and the precedence table decides the extra
-  ones. Nobody pays for an extra day unless they caused a delay that covers it.
-- A shipper that was ready on time pays for no day of a ship's delay, whatever the table says. Its
-  own days cost it what they would have without those days.
-- A move that isn't routine is charged only to the cause of the delay that it names, or else to a
-  party that answers for its day.
+  ones. Nobody pays for an extra day unless the latest ruling blames them for the roll or sailing
+  change that added it, or for a hold that covers it.
+- A shipper that was ready on time pays for no day that a ship's delay added, whatever the table
+  says and whichever ship it was first booked on. Its own days cost it the rates that they'd have
+  had without those days.
+- Of the moves that name no delay, the first `receive` and the first `load` are the shipper's. Any
+  other move is charged only to the cause of the delay that it names, or else to a party that
+  answers for its day.
 
-Working out those delays from the records, which includes who was ready on time, is only tested,
-against a slow model on generated cases. So are the choice of tariff and of routine moves, by the
-model or by examples.
+Those proofs start from the container's schedule: the rolls and sailing changes that it saw, and
+whether it had been ready on time at each. Reading that from the records is only tested, by examples
+and against a slow model, on generated stories of several containers that share ships. So is which
+of two rulings or moves on one day came later, and that a statement is refused only when it has to
+be.
 
-Proved about billing:
-- Each party's charges add up to its days and moves.
-- The lines that are chosen to be credited and invoiced leave exactly what's due, and none is
-  credited just to be invoiced again.
-- A rebill only adds documents to a ledger, and no two have the same number. A dry run doesn't save.
+### Rebilling
+Proved of a rebill, from any ledger:
+- For each visit that isn't held back, each company's invoices less its credit notes are exactly its
+  days and moves on the statement, line for line. No other visit gets a document, and nor does one
+  whose documents were right already.
+- A rebilled visit shares no day of its container with another visit in the records. No visit that's
+  held back or missing has a line standing for one of those days, or a lump sum for that container
+  that was invoiced on or after the rebilled visit's booking or gate-in.
+- A visit is held back only if its statement is refused, it has a document dated after `as_of`, or a
+  line that may be its own stands under a visit that's held back or missing. The one other reason is
+  a total that's too large, and when that applies is only tested.
+- It only adds documents to the ledger, and no two have the same number. A dry run doesn't save.
 
-Putting those lines into documents, and tracking which still stand, is only tested, on generated
-series of revised records. Reading and printing are only tested too, and so is saving, under
-crashes, power cuts and two runs at once. That the records agree with each other is checked on
-every run.
+These are only tested, by examples and on generated histories with earlier invoices, revised records
+and mixed-up ids:
+- A move that stands under another visit isn't billed again.
+- An invoice for the wrong container is replaced, and lines that are still right are left alone.
+- A second rebill issues nothing.
 
-A run holds the whole ledger in memory. Rebilling 50,000 containers takes about a second and 550 MB.
+Reading, printing and the dates and serial numbers on documents are only tested too, and so is
+saving, under crashes, power cuts and two runs at once. Each run checks that the records agree with
+each other, and that each credit note cancels lines that are standing.
+
+A run holds the whole ledger in memory. Rebilling 50,000 containers takes about a second and 600 MB.
