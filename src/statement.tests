@@ -1,3 +1,4 @@
+import json
 import ./blame { Cause }
 import ./money { Money }
 import ./records { Hold, Move, Name, Records, Roll, Sailing }
@@ -140,6 +141,26 @@ test "a ready shipper pays no more if its ship slips, whatever happened before" 
 
     // If it had stayed past its ship, the slip would take over some of those days.
     if notices(given, visit).last()?.due == left { expect shipper_total(slipped, at) == on_time }
+  }
+}
+
+// A container is put on a ship by its booking and by each roll, which can't come after it has gone.
+test "a ship that a container is given after it left changes nobody's bill" (
+  story: Story,
+  gap: Few,
+) {
+  given = story.records()
+  for at, visit in given.visits {
+    too_late = visit.left?.plus_days(gap + 1) else continue
+    account = statement_of(given, at) catch _ { continue }
+    var fields = visit.rolls.map(roll => ("\"id\":\"{roll.id}\",\"date\":", roll.date))
+    fields.push((`"booked":`, visit.booked))
+    for (key, date) in fields {
+      misdated = json.encode(given).replace("{key}\"{date}\"", "{key}\"{too_late}\"")
+      expect misdated != json.encode(given)
+      found = statement_of(json.decode_strict<Records>(misdated), at) catch _ { continue }
+      expect found == account
+    }
   }
 }
 
