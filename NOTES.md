@@ -80,5 +80,8 @@ Refusals
 - The whole run is refused for an unknown field, a repeated or unknown id, a visit with no tariff,
   dates out of order, an event dated after `as_of`, or two visits of one container on the same day.
   Sailing changes, rolls and holds share one set of ids.
+- Dates are out of order if a container leaves before its gate-in, its booking or a roll, a roll is
+  before the booking, a move is outside the stay, a hold is released before it's placed, or a cutoff
+  is after its departure. A sailing change, a hold or a ruling may be dated after the container left.
 - A ledger that's missing is refused, and so is one that repeats a number or credits a line that
   isn't standing.

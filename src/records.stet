@@ -46,7 +46,9 @@ pub data Visit {
   moves: List<Move> = [],
 }
   where gate_in <= (left else gate_in), "it left before its gate-in",
+    booked <= (left else booked), "it was booked after it left",
     rolls.all(roll => booked <= roll.date), "it was rolled before it was booked",
+    rolls.all(roll => roll.date <= (left else roll.date)), "it was rolled after it left",
     moves.all(move => gate_in <= move.date <= (left else move.date)), "a move is outside its stay"
 
 // `to` is none if the container was left behind with no new sailing yet.

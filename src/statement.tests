@@ -127,7 +127,6 @@ test "a ready shipper pays no more if its ship slips, whatever happened before" 
     sailing_at = given.sailings.find_where(sailing => sailing.id == ship) else continue
     left = visit.left else continue
     is_last_news = given.sailings[sailing_at].changes.all(each => each.announced <= left)
-      and visit.rolls.all(roll => roll.date <= left)
     if story.shipments[at].overstays or not is_last_news { continue }
     if not notices(given, visit).any(notice => notice.was_ready) { continue }
 
@@ -158,8 +157,8 @@ test "a ship that a container is given after it left changes nobody's bill" (
     for (key, date) in fields {
       misdated = json.encode(given).replace("{key}\"{date}\"", "{key}\"{too_late}\"")
       expect misdated != json.encode(given)
-      found = statement_of(json.decode_strict<Records>(misdated), at) catch _ { continue }
-      expect found == account
+      found: Statement? = statement_of(json.decode_strict<Records>(misdated), at) catch _ { none }
+      expect found is none or found == account
     }
   }
 }

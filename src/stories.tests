@@ -130,8 +130,8 @@ fn Shipment.add_to(self, edit made: Records, edit departures: List<Int>) {
   })
 }
 
-// The container leaves with its last ship, or a day later if it overstays. It's still in the yard
-// if that's after `as_of`.
+// The container leaves with its last ship, or a day later if it overstays, but not before it has
+// come in and been put on that ship. It's still in the yard if that's after `as_of`.
 fn with_departure(visit: Visit, given: Records, overstays: Bool) -> Visit {
   ship: Name? = if visit.rolls.last() is some(roll) { roll.to } else { visit.sailing }
   departs = if given.sailings.first_where(sailing => sailing.id == ship) is some(sailing) {
@@ -140,7 +140,8 @@ fn with_departure(visit: Visit, given: Records, overstays: Bool) -> Visit {
     if overstays { given.as_of } else { march(30) }
   }
 
-  left = max(visit.gate_in, departs.plus_days(Int(overstays)) else panic("it's a nearby day"))
+  earliest = max(visit.gate_in, visit.rolls.last()?.date else visit.booked)
+  left = max(earliest, departs.plus_days(Int(overstays)) else panic("it's a nearby day"))
   if left > given.as_of { return visit }
   Visit { ..visit, left, moves: visit.moves.filter(move => move.date <= left) }
 }
