@@ -88,6 +88,24 @@ test "a ship that was overdue isn't blamed for the days before the container was
     == "shipper shipper shipper shipper shipper shipper line line line"
 }
 
+test "nor is it blamed for those days if the container was booked on it late" {
+  var given = on_schedule()
+  given.sailings[0].changes = [change("late", each(13, 14), 16)]
+  given.visits[0].left = march(16)
+  given.visits[0].booked = march(13)
+  given.rulings = [ruling("late", :line)]
+  expect payers(given) == "shipper shipper shipper shipper shipper shipper line line line"
+}
+
+test "a roll to a ship that's overdue has the days until the container was put on that ship" {
+  var given = on_schedule()
+  given.sailings[1].changes = [change("late", each(19, 20), 21)]
+  given.visits[0].left = march(21)
+  given.visits[0].rolls = [Roll { id: "R", date: march(19), to: "B" }]
+  given.rulings = [ruling("R", :terminal), ruling("late", :line)]
+  expect payers(given) == "shipper ".repeat(3) + "terminal ".repeat(9) + "line line"
+}
+
 test "one sailing change is a delay for those who were on the ship, and protects those who were ready" {
   var given = on_schedule()
   given.sailings[0].changes = [change("late", 9, 13)]
