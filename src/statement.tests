@@ -161,6 +161,20 @@ test "a ready shipper pays no more if its ship slips, whatever happened before" 
   }
 }
 
+// This is rule 4 from the side of whoever delayed a ship.
+test "a sailing change only takes days after the container was put on that ship" (story: Story) {
+  given = story.records()
+  for at, visit in given.visits {
+    account = statement_of(given, at) catch _ { continue }
+    for day in account.days {
+      ship =
+        given.sailings.first_where(each => each.changes.any(c => c.id == day.delay)) else continue
+      expect (visit.sailing == ship.id and visit.booked < day.date)
+        or visit.rolls.any(roll => roll.to == ship.id and roll.date < day.date)
+    }
+  }
+}
+
 // A container is put on a ship by its booking and by each roll, which can't come after it has gone.
 test "a ship that a container is given after it left changes nobody's bill" (
   story: Story,

@@ -7,6 +7,7 @@ import ./samples { change, march, on_schedule, ruling }
 import ./tariff { MoveKind, MovePrices, Tariff, Tier }
 
 pub type Few = Int where 0 <= it <= 6
+pub type Fortnight = Int where 0 <= it <= 13
 pub type Ship = a | b | c
 pub type ContainerType = dry | reefer
 
@@ -26,7 +27,7 @@ pub type Events = List<(Few, Event)> where it.size <= 7
 pub data Shipment {
   container_type: ContainerType,
   ship: Ship,
-  booked: Few,
+  booked: Fortnight,
   gate_in: Few,
   papers: Few?,
   overstays: Bool,
