@@ -43,6 +43,8 @@ Delays
 - The booked departure is the one that had been announced before the day of the booking. A roll
   lasts until the new ship's departure as announced before the day of the roll. A change that's
   announced on either day, or later, is a delay of its own, until the day of the next roll is over.
+- If that departure had passed, the planned days or the roll last through the day of the booking or
+  roll. So a sailing change only takes days after the container was put on that ship.
 - If a ship makes up time, or the container is moved to an earlier one, the delays so far are
   shortened, and then the planned days. Days through the date of that change or roll stay as they
   were, even if it names a departure that had passed.

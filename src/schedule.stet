@@ -46,7 +46,8 @@ fn leg_of(sailing: Sailing, from: Date, until: Date) -> Leg {
   known = changes.last_where(change => change.announced < from)
   Leg {
     cutoff: known?.cutoff else sailing.cutoff,
-    departs: known?.departs else sailing.departs,
+    // If the ship was overdue, the days until the container was put on it aren't the ship's doing.
+    departs: max(known?.departs else sailing.departs, from),
     changes: changes.filter(change => from <= change.announced <= until),
   }
 }

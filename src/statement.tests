@@ -157,7 +157,10 @@ test "a ready shipper pays no more if its ship slips, whatever happened before" 
     expect shipper_total(slipped, at) <= on_time
 
     // If it had stayed past its ship, the slip would take over some of those days.
-    if notices(given, visit).last()?.due == left { expect shipper_total(slipped, at) == on_time }
+    sailing = given.sailings[sailing_at]
+    departed =
+      sailing.changes.sorted_by(each => each.announced).last()?.departs else sailing.departs
+    if departed == left { expect shipper_total(slipped, at) == on_time }
   }
 }
 
@@ -227,6 +230,7 @@ fn notices(given: Records, visit: Visit) -> List<Notice> {
       }
     }
 
+    if due < booking.date { due = booking.date }
     found.push(Notice { id: booking.id, date: booking.date, due, was_ready })
     if met_cutoff(visit, cutoff) or later.any(c => met_cutoff(visit, c.cutoff)) { was_ready = true }
     for c in later {
