@@ -132,6 +132,44 @@ test "one sailing change is a delay for those who were on the ship, and protects
   expect payers(given, 2) == "shipper shipper shipper shipper shipper shipper"
 }
 
+// It misses the first ship's cutoff on the 8th, and meets the second's on the 15th. In between it's
+// held for the shipper's fault.
+fn ready_for_second_ship(take rolls: List<Roll>) -> Records {
+  var given = on_schedule()
+  edit visit = given.visits[0]
+  visit.left = march(17)
+  visit.ready = march(13)
+  visit.holds = [Hold { id: "H", placed: march(11), released: march(14) }]
+  visit.rolls = rolls
+  given.rulings = [ruling("R", :line), ruling("H", :shipper)]
+  given
+}
+
+test "a shipper isn't late for a ship that its container was taken off by the cutoff" {
+  (rolled, payer) = each((5, "line "), (8, "line "), (9, "shipper "))
+  direct: List<Roll> = [Roll { id: "R", date: march(rolled), to: "B" }]
+  rebooked: List<Roll> = [
+    Roll { id: "R", date: march(rolled) },
+    Roll { id: "again", date: march(12), to: "B" },
+  ]
+  expect payers(ready_for_second_ship(each(direct, rebooked)))
+    == "shipper ".repeat(3) + payer.repeat(4) + "line line line"
+}
+
+test "a shipper that's rolled early and misses the next cutoff is late" {
+  var given = ready_for_second_ship([Roll { id: "R", date: march(5), to: "B" }])
+  given.visits[0].ready = march(16)
+  expect payers(given) == "shipper ".repeat(7) + "line line line"
+}
+
+test "a shipper can't get out of a cutoff by a roll of its own" {
+  (cause, payer) = each((Cause.line, "line "), (Cause.shipper, "shipper "))
+  var given = ready_for_second_ship([Roll { id: "R", date: march(5), to: "B" }])
+  given.sailings[0].changes = [change("late", 4, 12)]
+  given.rulings += [ruling("late", :line), ruling("R", cause)]
+  expect payers(given) == "shipper ".repeat(3) + payer.repeat(7).trim()
+}
+
 // This is rule 3 from the shipper's side. It compares two bills, and doesn't ask whose day is
 // whose.
 test "a ready shipper pays no more if its ship slips, whatever happened before" (
