@@ -202,6 +202,41 @@ test "a ready shipper pays no more if its ship slips, whatever happened before" 
   }
 }
 
+// Whether it ended up on a ship, and met every cutoff that came before it was taken off one.
+fn missed_no_cutoff(given: Records, visit: Visit) -> Bool {
+  ships: List<Name?> = [visit.sailing] + visit.rolls.map(roll => roll.to)
+  for at, ship in ships {
+    taken_off = visit.rolls.get(at)?.date
+    sailing = given.sailings.first_where(each => each.id == ship) else continue
+    for cutoff in [sailing.cutoff] + sailing.changes.map(each => each.cutoff) {
+      if cutoff < (taken_off else march(999)) and not met_cutoff(visit, cutoff) { return false }
+    }
+  }
+
+  ships[ships.size - 1] is not none
+}
+
+// A hold that's released on the day that it's placed misses no cutoff. With one on each day, the
+// default table gives the shipper any extra day that isn't protected.
+test "a shipper that missed no cutoff and asked for no roll pays for no extra day" (story: Story) {
+  given = Records { ..story.records(), precedence: blame.default_precedence }
+  for at, visit in given.visits {
+    is_at_fault = story.shipments[at].overstays
+      or visit.rolls.any(roll => ruled(given, roll.id) == :shipper)
+      or not missed_no_cutoff(given, visit)
+    if is_at_fault { continue }
+
+    var held = copy given
+    for date in visit.gate_in.through(visit.left else given.as_of) {
+      held.visits[at].holds.push(Hold { id: "H {date}", placed: date, released: date })
+      held.rulings.push(ruling("H {date}", :shipper))
+    }
+
+    expect statement_of(held, at).days
+      .all(day => day.delay is none or day.outcome != :charged(:shipper))
+  }
+}
+
 // This is rule 4 from the side of whoever delayed a ship.
 test "a sailing change only takes days after the container was put on that ship" (story: Story) {
   given = story.records()
