@@ -52,6 +52,8 @@ Delays
 - A container is ready on time if, at the end of a cutoff day, it's in the yard, its papers are
   complete and it has no hold. Any cutoff that was in force while it was booked on that ship will
   do, and it then counts as on time for each later ship too.
+- If it's rolled on or before a cutoff day, and the shipper isn't ruled to have caused that, it's
+  also on time for that ship if it is for the next one that it's given.
 - A delay needs a ruling only if it covers an extra day, or a move names it.
 - The latest ruling on a delay stands. A ruling that blames a shipper for a sailing change is
   refused.

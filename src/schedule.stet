@@ -1,6 +1,6 @@
 // Lists what one container was told about its departure, from its rolls and its ships' changes.
 import time { Date, DayNumber }
-import ./records { Name, Sailing, SailingChange, Visit }
+import ./records { Name, Roll, Sailing, SailingChange, Visit }
 import ./yard { Yard }
 
 // A roll or a sailing change. `departs` is none if it left the container with no ship.
@@ -15,22 +15,43 @@ pub fn Schedule.new(yard: Yard, visit: Visit) -> Schedule {
   rolls = visit.rolls.sorted_by(roll => roll.date)
   booking = leg_of(yard.sailing(visit.sailing), visit.booked, rolls.first()?.date else as_of)
 
-  // Once a container has been ready on time, it stays so for each later ship.
-  var was_ready = is_ready_for(visit, booking)
-  var notices = booking.notices(was_ready)
+  // The roll at each position ends the leg at that position, and starts the next.
+  var legs: List<Leg?> = [booking]
   for at, roll in rolls {
-    sailing = roll.to else {
-      notices.push(Notice(roll.id, roll.date, none, was_ready))
-      continue
-    }
+    until = rolls.get(at + 1)?.date else as_of
+    legs.push(roll.to.map(id => leg_of(yard.sailing(id), roll.date, until)))
+  }
 
-    leg = leg_of(yard.sailing(sailing), roll.date, rolls.get(at + 1)?.date else as_of)
-    notices.push(Notice(roll.id, roll.date, leg.departs, was_ready))
-    was_ready = was_ready or is_ready_for(visit, leg)
-    notices.append(leg.notices(was_ready))
+  was_ready = readiness(visit, legs, rolls, yard)
+  var notices = booking.notices(was_ready[0])
+  for at, roll in rolls {
+    notices.push(Notice(roll.id, roll.date, legs[at + 1]?.departs, was_ready[at]))
+    if legs[at + 1] is some(leg) { notices.append(leg.notices(was_ready[at + 1])) }
   }
 
   Schedule { booked: booking.departs.day_number(), notices }
+}
+
+// Whether the container counts as ready on time for each leg. A leg is none if it had no ship.
+fn readiness(visit: Visit, legs: [Leg?], rolls: [Roll], yard: Yard) -> List<Bool> {
+  require legs.size == rolls.size + 1
+
+  // Meeting any cutoff that was announced counts, so that a change can't make a shipper late.
+  var was_ready = legs.map(leg => cutoffs(leg).any(cutoff => is_ready_on(visit, cutoff)))
+
+  // Nor can somebody else's roll. If that came before a cutoff was over, the next ship's will do.
+  for at, roll in reverse rolls {
+    is_excused = legs[at] is none
+      or (yard.cause(roll.id) != :shipper and cutoffs(legs[at]).any(cutoff => roll.date <= cutoff))
+    if is_excused and was_ready[at + 1] { was_ready[at] = true }
+  }
+
+  // Once a container has been ready on time, it stays so for each later ship.
+  for at in 1..legs.size {
+    if was_ready[at - 1] { was_ready[at] = true }
+  }
+
+  was_ready
 }
 
 fn Notice.new(id: Name, date: Date, departs: Date?, was_ready: Bool) -> Notice {
@@ -56,9 +77,9 @@ fn Leg.notices(self, was_ready: Bool) -> List<Notice> {
   @changes.map(change => Notice(change.id, change.announced, change.departs, was_ready))
 }
 
-// Meeting any cutoff that was announced counts, so that a change can't make a shipper late.
-fn is_ready_for(visit: Visit, leg: Leg) -> Bool {
-  is_ready_on(visit, leg.cutoff) or leg.changes.any(change => is_ready_on(visit, change.cutoff))
+fn cutoffs(leg: Leg?) -> List<Date> {
+  booked = leg else return []
+  [booked.cutoff] + booked.changes.map(change => change.cutoff)
 }
 
 fn is_ready_on(visit: Visit, cutoff: Date) -> Bool {

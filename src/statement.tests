@@ -286,8 +286,12 @@ fn met_cutoff(visit: Visit, cutoff: Date) -> Bool {
 // The first notice is the booking. A story lists its rolls in order of date.
 fn notices(given: Records, visit: Visit) -> List<Notice> {
   bookings = [Roll { id: "booking", date: visit.booked, to: visit.sailing }] + visit.rolls
-  var found = List<Notice>(), was_ready = false
+
+  // `undecided` is the first notice since the container last had a cutoff that it was held to.
+  var found = List<Notice>(), was_ready = false, undecided = 0, was_held_to_cutoff = false
   for at, booking in bookings {
+    if was_held_to_cutoff { undecided = found.size + 1 }
+    was_held_to_cutoff = false
     sailing = given.sailings.first_where(sailing => sailing.id == booking.to) else {
       found.push(Notice { id: booking.id, date: booking.date, due: none, was_ready })
       continue
@@ -309,6 +313,14 @@ fn notices(given: Records, visit: Visit) -> List<Notice> {
     for c in later {
       found.push(Notice { id: c.id, date: c.announced, due: c.departs, was_ready })
     }
+
+    if was_ready {
+      for edit notice in found[undecided..] { notice.was_ready = true }
+    }
+
+    was_held_to_cutoff = bookings.get(at + 1) is some(next)
+      and (ruled(given, next.id) == :shipper
+        or (cutoff < next.date and later.all(c => c.cutoff < next.date)))
   }
 
   found
