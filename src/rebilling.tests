@@ -127,6 +127,15 @@ test "a lump sum under a mistyped id holds the visit back, unless it's from befo
   expect run.issued.is_empty() == is_held
 }
 
+test "another system's invoice isn't billed again for having spaces in the container's number" {
+  item: Item = each(:storage(march(8)), :lump_sum("Storage"), :move("M"))
+  invoice = earlier_invoice("A", Line { item, price: 10 })
+  var books = Ledger([Document { ..invoice, visit: "4711", container: "MSKU 123456-5" }])
+  var given = on_schedule()
+  given.visits[0].moves = [Move { id: "M", date: march(10), kind: :load }]
+  expect rebill(edit books, Yard(given)) == Run { held_back: [elsewhere("V1", "4711", item)] }
+}
+
 test "a move isn't billed again under a new id, even if the stay had only free days" {
   var books = Ledger([]), given = on_schedule()
   given.tariffs[0].free_days = 8

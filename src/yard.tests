@@ -47,6 +47,23 @@ test "a container can come back, but only after the day that it left" {
   })) fails :overlapping_visits("V1", "V2")
 }
 
+test "a visit that's entered twice is refused, however its container's number is written" {
+  again = Visit { ..on_schedule().visits[0], id: "V2" }
+  respelled = each("msku1234565", "MSKU 123456-5", "MSKU1234565\u{a0}")
+  expect check_after(records => records.visits.push(Visit {
+    ..again,
+    container: respelled,
+  })) fails :overlapping_visits("V1", "V2")
+}
+
+test "containers are different if any letter or digit is, in any alphabet" {
+  (one, other) = each(("MSKU1234565", "MSKU1234566"), ("Ж1", "Ю1"))
+  expect check_after(records => {
+    records.visits[0].container = one
+    records.visits.push(Visit { ..records.visits[0], id: "V2", container: other })
+  }) succeeds
+}
+
 test "the latest ruling stands, and of two on one day, the one that's listed last" {
   var appealed = on_schedule()
   appealed.visits[0].holds = [Hold { id: "H", placed: march(5) }]
