@@ -1,5 +1,6 @@
 // Rule 5 from the payer's side. Two containers come and go, and are invoiced by another system and
-// by this one, under ids that get mixed up. The test knows what each line was really for.
+// by this one, under ids that get mixed up and numbers that are written in several ways. The test
+// knows what each line was really for.
 import ./blame { Cause }
 import ./documents { Document, Item, Line, Payer }
 import ./ledger { Ledger }
@@ -11,16 +12,36 @@ import ./yard { Yard }
 
 type VisitId = v1 | v2 | v3 | v4
 type Container = c1 | c2
+type Spelling = plain | capitals | spaced
 type Days = Int where 1 <= it <= 10
 
 // The container leaves with this ship, after so many days. It's inspected on the last of them.
 // With no ruling on who caused that, the visit is held back.
-data Entry { id: VisitId, container: Container, ship: Ship, days: Days, inspection: Cause? }
+data Entry {
+  id: VisitId,
+  container: Container,
+  spelling: Spelling,
+  ship: Ship,
+  days: Days,
+  inspection: Cause?,
+}
+
 type Entries = List<Entry> where it.size <= 4
 
 type Form = lump_sum | itemized
 type Step = invoice_elsewhere(Entry, Form) | rebill(Entries, free_days: Few)
 type Steps = List<Step> where it.size <= 6
+
+table Container.written(self, spelling: Spelling) -> Text {
+  _ | :plain    => @name
+  _ | :capitals => @name.upper_ascii()
+  _ | :spaced   => @name.replace("c", "c- ")
+}
+
+fn container_named(number: Name) -> Container {
+  Container.all.first_where(each => Spelling.all.any(spelling => each.written(spelling) == number))
+    else panic("a history has no other containers")
+}
 
 fn Entry.visit(self) -> Visit {
   left = march(@ship.scheduled())
@@ -29,7 +50,7 @@ fn Entry.visit(self) -> Visit {
   Visit {
     ..on_schedule().visits[0],
     id: @id.name,
-    container: @container.name,
+    container: @container.written(@spelling),
     sailing: @ship.id(),
     booked: gate_in,
     gate_in,
@@ -63,19 +84,16 @@ fn items_of(visit: Visit) -> List<Item> {
 type LumpSums = Map<Name, List<Item>>
 
 // How often each container's days and moves are charged, to anybody and under any id.
-fn times_charged(history: [Document], lump_sums: LumpSums) -> Map<(Name, Item), Int> {
-  var times = Map<(Name, Item), Int>()
+fn times_charged(history: [Document], lump_sums: LumpSums) -> Map<(Container, Item), Int> {
+  var times = Map<(Container, Item), Int>()
   for document in history {
     number = document.credits else document.number
     invoice = history.first_where(each => each.number == number) else panic("it credits an invoice")
+    sign = if document.kind == :invoice { 1 } else { -1 }
     for line in document.lines {
       items: List<Item> = if line.item is :lump_sum(text) { lump_sums[text] } else { [line.item] }
       for item in items {
-        times.get_or_insert((invoice.container, item), 0) += if document.kind == :invoice {
-          1
-        } else {
-          -1
-        }
+        times.get_or_insert((container_named(invoice.container), item), 0) += sign
       }
     }
   }
