@@ -69,6 +69,8 @@ Documents
 - A credit note cancels whole lines of one invoice. Lines that are still right aren't touched, and a
   lump sum is always credited and replaced by the days and moves themselves.
 - An invoice that names another container than its visit's record does is credited and replaced.
+- Containers are told apart by the letters and digits of their numbers, whatever their case, so
+  `MSKU1234565` is `msku 123456-5`. Ids and companies' names have to match exactly.
 - Numbers go on from the ledger's highest `INV-` and `CN-`.
 - A visit that's in the ledger and not in the records is left alone.
 - A visit is also held back if it has a document dated after `as_of`, if a move names a delay that

@@ -4,13 +4,13 @@ import time { Date }
 import ./documents { Item }
 import ./ledger { Billed, Ledger }
 import ./plan { Draft, Plan }
-import ./records { Name, Records, Visit }
+import ./records { Name, Records, Visit, container_key, is_same_container }
 import ./yard { Yard }
 
 // This line may charge the visit's container again: it's for a day of the stay, or it's a lump
 // sum that's late enough to include one.
 pub spec fn overlaps(billed: Billed, visit: Visit, as_of: Date) -> Bool {
-  billed.container == visit.container and match billed.charge.line.item {
+  is_same_container(billed.container, visit.container) and match billed.charge.line.item {
     :storage(date) => not (date < visit.gate_in or date > (visit.left else as_of))
     :lump_sum(_) => billed.date >= visit.booked or billed.date >= visit.gate_in
     :move(_) => false
@@ -26,7 +26,7 @@ pub spec fn is_clear_of(other: Name, visit: Visit, books: Ledger, as_of: Date) -
 pub spec fn is_clash(other: Name, item: Item, visit: Visit, books: Ledger, as_of: Date) -> Bool {
   any billed in books.billed(other) {
     billed.charge.line.item == item
-      and billed.container == visit.container
+      and is_same_container(billed.container, visit.container)
       and (overlaps(billed, visit, as_of)
         or (item is :move(id) and any move in visit.moves { move.id == id }))
   }
@@ -126,7 +126,7 @@ fn hold_back_for(
       }
     }
 
-    nearby = positions.get(billed.container) else []
+    nearby = positions.get(container_key(billed.container)) else []
     for tried, at in nearby {
       invariant has_held(held, other, old plans, plans, books, given)
       invariant every i, visit in given.visits {
@@ -167,11 +167,13 @@ fn left_alone(plans: [Plan], books: Ledger, visits: [Visit]) -> List<Name> {
   books.visits().filter(id => not rebilled.has(id))
 }
 
-// Where each container's visits are in the records.
-type Positions = Map<Name, List<Size>>
+// Where each container's visits are in the records, by its key.
+type Positions = Map<Text, List<Size>>
 
 spec fn lists_each(positions: Positions, visits: [Visit]) -> Bool {
-  every at, visit in visits { (positions.get(visit.container) else []).has(at) }
+  every at, visit in visits {
+    (positions.get(container_key(visit.container)) else []).has(at)
+  }
 }
 
 fn positions_by_container(visits: [Visit]) -> Positions {
@@ -181,7 +183,7 @@ fn positions_by_container(visits: [Visit]) -> Positions {
   for at, visit in visits {
     invariant lists_each(positions, visits[..at])
 
-    positions.get_or_insert(visit.container, []).push(at)
+    positions.get_or_insert(container_key(visit.container), []).push(at)
   }
 
   positions
@@ -189,7 +191,7 @@ fn positions_by_container(visits: [Visit]) -> Positions {
 
 // Whether a line that stands under another visit may really be for this one.
 fn may_be_for(billed: Billed, visit: Visit, drafts: [Draft], books: Ledger, as_of: Date) -> Bool {
-  if billed.container != visit.container { return false }
+  if not is_same_container(billed.container, visit.container) { return false }
 
   item = billed.charge.line.item
   match item {
@@ -202,7 +204,8 @@ fn may_be_for(billed: Billed, visit: Visit, drafts: [Draft], books: Ledger, as_o
     // by then, and this run would start to charge for it.
     :move(id) => visit.moves.any(move => move.id == id and move.date <= billed.date)
       and drafts.any(draft => draft.credits is none and draft.lines.any(line => line.item == item))
-      and not books.billed(visit.id)
-        .any(own => own.container == visit.container and own.charge.line.item == item)
+      and not books.billed(visit.id).any(
+        own => is_same_container(own.container, visit.container) and own.charge.line.item == item
+      )
   }
 }

@@ -5,7 +5,7 @@ import ./documents { Document, Item, Line, Lines, Payer }
 import ./ledger { Billed, Charge, Ledger }
 import ./lists
 import ./money { Money }
-import ./records { Name, Visit }
+import ./records { Name, Visit, is_same_container }
 import ./statement { Statement, Undecided }
 import ./storage { Outcome }
 import ./yard { Yard }
@@ -83,8 +83,9 @@ pub spec fn settles(history: [Document], drafts: [Draft], visit: Visit, yard: Ya
 
 // The visit's documents need no correcting.
 pub spec fn is_right(books: Ledger, visit: Visit, yard: Yard) -> Bool {
-  settles(books.documents, [], visit, yard)
-    and every billed in books.billed(visit.id) { billed.container == visit.container }
+  settles(books.documents, [], visit, yard) and every billed in books.billed(visit.id) {
+    is_same_container(billed.container, visit.container)
+  }
 }
 
 // The reason is true of the visit, taken by itself. How large a total is isn't claimed.
@@ -246,7 +247,7 @@ data Corrections { to_credit: List<Billed>, to_invoice: List<Charge> }
 // An invoice that names another container is replaced, or that container could be charged twice.
 fn corrections(billed: [Billed], due: [Charge], container: Name) -> Corrections {
   claim every each in result.to_credit { billed.has(each) }
-  claim if billed.all(each => each.container == container)
+  claim if billed.all(each => is_same_container(each.container, container))
       and (every charge: Charge {
         billed.count(each => each.charge == charge) == due.count(each => each == charge)
       }) {
@@ -260,10 +261,12 @@ fn corrections(billed: [Billed], due: [Charge], container: Name) -> Corrections 
       == due.count(each => each == charge)
   }
 
-  if billed.all(each => each.container == container) { return differences(billed, due) }
+  if billed.all(each => is_same_container(each.container, container)) {
+    return differences(billed, due)
+  }
 
-  named = billed.filter(each => each.container == container)
-  misnamed = billed.filter(each => each.container != container)
+  named = billed.filter(each => is_same_container(each.container, container))
+  misnamed = billed.filter(each => not is_same_container(each.container, container))
   prove every charge: Charge {
     named.count(each => each.charge == charge) + misnamed.count(each => each.charge == charge)
       == billed.count(each => each.charge == charge)

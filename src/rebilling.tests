@@ -60,6 +60,13 @@ test "an invoice for the wrong container is replaced, so that the right one can 
   ]
 }
 
+test "an invoice isn't replaced just for how it writes the container's number" {
+  var books = Ledger([]), given = on_schedule()
+  _ = issued(edit books, given)
+  given.visits[0].container = "MSKU 123456-5"
+  expect issued(edit books, given).is_empty()
+}
+
 fn earlier_invoice(number: Name, line: Line) -> Document {
   payer = Payer { party: :shipper, name: "Acme Tea" }
   Document {

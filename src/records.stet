@@ -1,6 +1,7 @@
 // What the terminal supplies. Each record checks itself here, and yard.stet checks them together.
 import json { Json }
 import time { Date }
+import unicode
 import ./blame { Cause, Precedence }
 import ./tariff { MoveKind, Tariff }
 
@@ -8,6 +9,23 @@ import ./tariff { MoveKind, Tariff }
 pub type Name = Text
   where not it.is_blank(), "can't be blank",
     not it.chars.any(char => char.is_unsafe_to_print()), "can't have control characters"
+
+// Systems write one container's number in different ways, such as MSKU1234565 and MSKU 123456-5.
+// Each of them has the same key.
+pub fn container_key(number: Str) -> Text {
+  var key = ""
+  for char in number.chars {
+    if unicode.is_letter(char) or unicode.is_digit(char) { key.push_char(unicode.upper_char(char)) }
+  }
+
+  key
+}
+
+pub fn is_same_container(one: Str, other: Str) -> Bool {
+  claim result == (container_key(one) == container_key(other))
+
+  one == other or container_key(one) == container_key(other)
+}
 
 // All that the terminal knows at the end of the day `as_of`.
 pub data Records {

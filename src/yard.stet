@@ -1,7 +1,7 @@
 // The terminal's records, once they're known to agree with each other.
 import time { Date }
 import ./blame { Cause }
-import ./records { Name, Records, Ruling, Sailing, Visit }
+import ./records { Name, Records, Ruling, Sailing, Visit, container_key, is_same_container }
 import ./tariff { Tariff }
 
 pub type Mistake =
@@ -48,7 +48,7 @@ spec fn has_distinct_ids(visits: [Visit]) -> Bool {
 spec fn has_separate_stays(records: Records) -> Bool {
   every one in records.visits {
     every other in records.visits {
-      if one.container == other.container and one.id != other.id {
+      if is_same_container(one.container, other.container) and one.id != other.id {
         (one.left else records.as_of) < other.gate_in
           or (other.left else records.as_of) < one.gate_in
       }
@@ -229,11 +229,11 @@ fn check_overlaps(records: Records) {
   proved require every visit in records.visits { visit.gate_in <= records.as_of }
   claim if succeeds { has_separate_stays(records) }
 
-  visits = records.visits.sorted_by(visit => (visit.container[..], visit.gate_in))
+  visits = records.visits.sorted_by(visit => (container_key(visit.container), visit.gate_in))
   for at in 1..visits.size {
     invariant every j in 0..min(at, visits.size) {
       every i in 0..j {
-        if visits[i].container == visits[j].container {
+        if is_same_container(visits[i].container, visits[j].container) {
           (visits[i].left else records.as_of) < visits[j].gate_in
         }
       }
@@ -241,7 +241,8 @@ fn check_overlaps(records: Records) {
 
     earlier = visits[at - 1]
     later = visits[at]
-    if earlier.container == later.container and later.gate_in <= (earlier.left else records.as_of) {
+    if is_same_container(earlier.container, later.container)
+        and later.gate_in <= (earlier.left else records.as_of) {
       fail Mistake.overlapping_visits(earlier.id, later.id)
     }
   }
