@@ -36,27 +36,25 @@ documents, and a new one is `[]`. Put what was invoiced already in it, under the
 until that id is corrected, or that other visit can be rebilled too.
 
 ## The library
-It's all of src/ but main.stet, and it uses no files and no clock.
+Add this folder to your project with `stet add DIR port/rolled`, or under a scope of your own.
+[rolled.stet](rolled.stet) lists what it exports. It uses no files and no clock.
 
 ```stet
 import json
-import ./ledger { Ledger }
-import ./rebilling
-import ./records { Records }
-import ./yard { Yard }
+import port/rolled { Ledger, Records, Yard }
 
 // Returns the ledger to save.
 fn rebill_json(records_json: [u8], ledger_json: [u8]) -> Text {
   checked = Yard(json.decode_strict<Records>(records_json))
   var books = Ledger.from_json(ledger_json)
-  run = rebilling.rebill(edit books, checked)
+  run = rolled.rebill(edit books, checked)
   for held in run.held_back { Console.print("{held.visit} is held back: {held.reason.text()}") }
   for document in run.issued { Console.print("{document.number}: {document.total()}") }
   books.to_json()
 }
 ```
 
-`Statement(checked, visit)`, in src/statement.stet, gives one visit's days and moves.
+`rolled.Statement(checked, visit)` gives one visit's days and moves.
 
 ## What's proved, and what's only tested
 The proofs cover the calls that return. None says that the program can't panic or run out of memory.

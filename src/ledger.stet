@@ -72,7 +72,7 @@ pub type Ledger {
   }
 
 // The documents have to be in the order that they were issued.
-pub fn Ledger.new(take issued: List<Document>) -> Ledger {
+pub fn Ledger.new(take issued: List<Document>) -> Ledger fails Flaw {
   claim if succeeds { result.documents == old issued }
 
   var ledger = Ledger {}
@@ -81,7 +81,7 @@ pub fn Ledger.new(take issued: List<Document>) -> Ledger {
 }
 
 // This is the only way that a ledger changes.
-pub fn Ledger.post(edit self, take document: Document) {
+pub fn Ledger.post(edit self, take document: Document) fails Flaw {
   claim if succeeds { @documents == old @documents + [old document] }
   claim if fails { identical(self, old self) }
   claim every other: Name {
@@ -196,7 +196,7 @@ pub fn Ledger.next_number(self, kind: Kind) -> Name {
 }
 
 // An unknown field is refused, since saving the ledger again would drop it.
-pub fn Ledger.from_json(contents: [u8]) -> Ledger {
+pub fn Ledger.from_json(contents: [u8]) -> Ledger fails Flaw | json.Error {
   Ledger(json.decode_strict<List<Document>>(contents))
 }
 

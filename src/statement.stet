@@ -26,7 +26,7 @@ pub Undecided is Shown {
 }
 
 // The visit has to be one of the yard's.
-pub fn Statement.new(yard: Yard, visit: Visit) -> Statement {
+pub fn Statement.new(yard: Yard, visit: Visit) -> Statement fails Undecided {
   // It has each day from the visit's gate-in until it left, at the rate of the visit's tariff for
   // that day of the stay.
   claim if succeeds {

@@ -68,7 +68,7 @@ spec fn follows_rulings(causes: Map<Text, Cause>, rulings: [Ruling]) -> Bool {
   }
 }
 
-pub fn Yard.new(take records: Records) -> Yard {
+pub fn Yard.new(take records: Records) -> Yard fails Mistake {
   claim if succeeds { result.records == old records }
 
   check_ids(records)

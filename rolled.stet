@@ -1,0 +1,67 @@
+// Rebills storage and handling for containers that missed their ship. This is what other projects
+// import. It uses no files and no clock.
+
+pub module
+
+import ./src/blame
+import ./src/documents
+import ./src/handling
+import ./src/ledger
+import ./src/money
+import ./src/plan
+import ./src/rebilling
+import ./src/records
+import ./src/statement
+import ./src/storage
+import ./src/tariff
+import ./src/yard
+
+// Adds the credit notes and invoices that the records call for to the ledger, and returns them too,
+// along with the visits that it held back. A visit that isn't in the records is left alone.
+pub fn rebill(edit books: Ledger, checked: Yard) -> Run { rebilling.rebill(edit books, checked) }
+
+pub type Run = rebilling.Run
+pub type HeldBack = rebilling.HeldBack
+pub type Reason = plan.Reason
+
+// What the terminal supplies. `Yard(records)` checks it, or fails with a Mistake.
+pub type Yard = yard.Yard
+pub type Mistake = yard.Mistake
+pub type Records = records.Records
+pub type Sailing = records.Sailing
+pub type SailingChange = records.SailingChange
+pub type Visit = records.Visit
+pub type Roll = records.Roll
+pub type Hold = records.Hold
+pub type Move = records.Move
+pub type Ruling = records.Ruling
+pub type Name = records.Name
+pub type Tariff = tariff.Tariff
+pub type Scale = tariff.Scale
+pub type Tier = tariff.Tier
+pub type MoveKind = tariff.MoveKind
+pub type MovePrices = tariff.MovePrices
+pub type Party = blame.Party
+pub type Cause = blame.Cause
+pub type Precedence = blame.Precedence
+pub type Money = money.Money
+pub type Price = money.Price
+
+// Who pays for each day and move. `Statement(checked, visit)` takes one of the yard's own visits.
+pub type Statement = statement.Statement
+pub type Undecided = statement.Undecided
+pub type Day = storage.Day
+pub type Outcome = storage.Outcome
+pub type PricedMove = handling.PricedMove
+
+// What has been issued. `Ledger(documents)` checks it, or fails with a Flaw.
+pub type Ledger = ledger.Ledger
+pub type Flaw = ledger.Flaw
+pub type Billed = ledger.Billed
+pub type Charge = ledger.Charge
+pub type Document = documents.Document
+pub type Kind = documents.Kind
+pub type Payer = documents.Payer
+pub type Lines = documents.Lines
+pub type Line = documents.Line
+pub type Item = documents.Item
