@@ -97,8 +97,6 @@ fn rebill_and_save(checked: Yard, ledger_file: cli.File) -> Run {
 }
 
 fn rebill(checked: Yard, ledger_file: cli.File, is_dry_run: Bool) -> Output {
-  claim if is_dry_run { io.update never called }
-
   outcome = if is_dry_run {
     var books = parse_ledger(read_file(ledger_file))
     rebilling.rebill(edit books, checked)
@@ -113,6 +111,10 @@ fn rebill(checked: Yard, ledger_file: cli.File, is_dry_run: Bool) -> Output {
 }
 
 fn run(command: Command) -> u8 {
+  // Only a rebill that isn't a dry run changes a file.
+  claim before io.update(_, _) { command is :rebill(_, _, options) and not options.dry_run }
+  claim never uses files except [io.read, io.update]
+
   output = match command {
     :statement(records, options) => statements(parse_yard(read_file(records)), options.visit)
     :rebill(records, ledger_file, options) =>
