@@ -91,8 +91,10 @@ Proved of a rebill, from any ledger:
   that was invoiced on or after the rebilled visit's booking or gate-in.
 - A visit is held back only if its statement is refused, it has a document dated after `as_of`, or a
   line that may be its own stands under a visit that's held back or missing. The one other reason is
-  a total that's too large, and when that applies is only tested.
-- It only adds documents to the ledger, and no two have the same number. A dry run doesn't save.
+  that a party owes more for it than fits in 63 bits of cents.
+- It only adds documents to the ledger, and no two have the same number. A document's total is the
+  sum of its lines, less their relief.
+- The command changes a file only for a rebill that isn't a dry run.
 
 These are only tested, by examples and on generated histories with earlier invoices, revised records
 and mixed-up ids:

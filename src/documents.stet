@@ -19,8 +19,13 @@ pub table Kind | title: Str    | prefix: Str {
   credit_note  | "Credit note" | "CN-"
 }
 
+pub spec fn Line.cents(self) -> Int { @price.units - @relief.units }
+
 // Returns none if it's too large for Money.
 fn total_of(lines: [Line]) -> Money? {
+  claim (result is none) == (lines.sum(line => line.cents()) > Int.max_value())
+  claim if result is some(total) { total.units == lines.sum(line => line.cents()) }
+
   var total: Money = 0
   for line in lines { total = try total.checked_add(line.price - line.relief) }
   total
@@ -44,4 +49,8 @@ pub data Document {
 
 pub Document is Json { is_saved = true }
 
-pub fn Document.total(self) -> Money { total_of(@lines) else panic("Lines have a total") }
+pub fn Document.total(self) -> Money {
+  claim result.units == @lines.sum(line => line.cents())
+
+  total_of(@lines) else panic("Lines have a total")
+}

@@ -4,7 +4,6 @@ import ./blame { Party }
 import ./documents { Document, Item, Line, Lines, Payer }
 import ./ledger { Billed, Charge, Ledger }
 import ./lists
-import ./money { Money }
 import ./records { Name, Visit, is_same_container }
 import ./statement { Statement, Undecided }
 import ./storage { Outcome }
@@ -88,14 +87,21 @@ pub spec fn is_right(books: Ledger, visit: Visit, yard: Yard) -> Bool {
   }
 }
 
-// The reason is true of the visit, taken by itself. How large a total is isn't claimed.
+// What the statement charges a party, in cents.
+pub spec fn cents_owed(account: Statement, party: Party) -> Int {
+  account.days.sum(day => share(party, day.outcome, day.rate.units - day.relief.units))
+    + account.moves.sum(priced => share(party, priced.outcome, priced.price.units))
+}
+
+// The reason is true of the visit, taken by itself.
 pub spec fn has_reason(reason: Reason, visit: Visit, books: Ledger, yard: Yard) -> Bool {
   match reason {
     :undecided(why) => Statement(yard, visit) fails found and found == why
     :billed_later(date) => date > yard.records.as_of
       and any document in books.documents { document.visit == visit.id and document.date == date }
     :billed_elsewhere(_, _) => false
-    :too_large => true
+    :too_large => Statement(yard, visit) returns account
+      and any party: Party { cents_owed(account, party) > Int.max_value() }
   }
 }
 
@@ -122,6 +128,12 @@ fn drafts_for(visit: Visit, books: Ledger, yard: Yard) -> List<Draft> {
   account = Statement(yard, visit) catch undecided { fail Reason.undecided(undecided) }
   due = charges(account, visit, yard.records.terminal)
   changes = corrections(books.billed(visit.id), due, visit.container)
+  prove every party: Party {
+    cents_charged(changes.to_invoice, party) <= cents_charged(due, party)
+  } by {
+    part_costs_no_more(changes.to_invoice, due, party)
+  }
+
   credit_notes(changes.to_credit) + invoices(changes.to_invoice, visit.container)
 }
 
@@ -181,6 +193,7 @@ fn invoices(missing: [Charge], container: Name) -> List<Draft> {
   }
 
   claim succeeds or fails :too_large
+  claim succeeds or any party: Party { cents_charged(missing, party) > Int.max_value() }
   claim if missing.is_empty() { succeeds and result.is_empty() }
 
   var drafts = List<Draft>()
@@ -191,6 +204,9 @@ fn invoices(missing: [Charge], container: Name) -> List<Draft> {
         == if _rest.has(charge.payer) { 0 } else { missing.count(each => each == charge) }
     }
 
+    proof part_costs_no_more(group, missing, payer.party)
+    prove group.map(charge => charge.line).sum(line => line.cents())
+      == cents_charged(group, payer.party)
     lines = Lines.of(group.map(charge => charge.line)) else fail Reason.too_large
     drafts.push(Draft { credits: none, container, payer, lines })
   }
@@ -208,18 +224,32 @@ fn payer_of(party: Party, visit: Visit, terminal: Name) -> Payer {
   Payer { party, name }
 }
 
-spec fn share(party: Party, outcome: Outcome, amount: Money) -> Money {
-  if outcome == :charged(party) { amount } else { 0 }
+pub spec fn share(party: Party, outcome: Outcome, cents: Int) -> Int {
+  if outcome == :charged(party) { cents } else { 0 }
+}
+
+spec fn cents_charged(due: [Charge], party: Party) -> Int {
+  due.sum(charge => share(party, :charged(charge.payer.party), charge.line.cents()))
+}
+
+proof fn part_costs_no_more(part: [Charge], whole: [Charge], party: Party) {
+  require every charge: Charge {
+    part.count(each => each == charge) <= whole.count(each => each == charge)
+  }
+
+  claim cents_charged(part, party) <= cents_charged(whole, party)
+
+  if part.last() is some(last) {
+    prove whole.count(each => each == last) > 0
+    if whole.find(last) is some(at) {
+      part_costs_no_more(part[..part.size - 1], whole.without(at), party)
+    }
+  }
 }
 
 // One charge for each day and move that's charged to a party, unless its price is nothing.
 fn charges(account: Statement, visit: Visit, terminal: Name) -> List<Charge> {
-  claim every party: Party {
-    result.sum(c => share(party, :charged(c.payer.party), c.line.price - c.line.relief))
-      == account.days.sum(day => share(party, day.outcome, day.rate - day.relief))
-        + account.moves.sum(priced => share(party, priced.outcome, priced.price))
-  }
-
+  claim every party: Party { cents_charged(result, party) == cents_owed(account, party) }
   claim every charge: Charge {
     result.count(each => each == charge) == times_owed(account, visit, terminal, charge)
   }
@@ -247,6 +277,10 @@ data Corrections { to_credit: List<Billed>, to_invoice: List<Charge> }
 // An invoice that names another container is replaced, or that container could be charged twice.
 fn corrections(billed: [Billed], due: [Charge], container: Name) -> Corrections {
   claim every each in result.to_credit { billed.has(each) }
+  claim every charge: Charge {
+    result.to_invoice.count(each => each == charge) <= due.count(each => each == charge)
+  }
+
   claim if billed.all(each => is_same_container(each.container, container))
       and (every charge: Charge {
         billed.count(each => each.charge == charge) == due.count(each => each == charge)
