@@ -232,6 +232,7 @@ spec fn cents_charged(due: [Charge], party: Party) -> Int {
   due.sum(charge => share(party, :charged(charge.payer.party), charge.line.cents()))
 }
 
+// Some of a list's charges can't come to more than all of them, since none is negative.
 proof fn part_costs_no_more(part: [Charge], whole: [Charge], party: Party) {
   require every charge: Charge {
     part.count(each => each == charge) <= whole.count(each => each == charge)
@@ -239,11 +240,8 @@ proof fn part_costs_no_more(part: [Charge], whole: [Charge], party: Party) {
 
   claim cents_charged(part, party) <= cents_charged(whole, party)
 
-  if part.last() is some(last) {
-    prove whole.count(each => each == last) > 0
-    if whole.find(last) is some(at) {
-      part_costs_no_more(part[..part.size - 1], whole.without(at), party)
-    }
+  if part.last() is some(last) and whole.find(last) is some(at) {
+    part_costs_no_more(part[..part.size - 1], whole.without(at), party)
   }
 }
 
