@@ -134,6 +134,8 @@ fn report_error(exit_code: u8, message: Str) -> u8 {
 }
 
 fn main() -> u8 {
+  claim never uses files except [run]
+
   command = cli.read<Command>("rolled") catch e { return cli.report(e) }
   run(command) catch failure {
     match failure {
