@@ -19,8 +19,25 @@
 6. **Is a lump sum under another visit of the same container for this one?** It doesn't say, so we
    hold this visit back if the dates allow it, and likewise for a move whose id both visits use.
    That can hold back a container that really came back soon. To release it, put the other visit in
-   the records too, or correct the id. If an invoice has both the visit and the container wrong,
-   nothing ties it to this visit, which is billed again.
+   the records too, or correct the id.
+7. **Should an invoice that matches no visit stop the run?** We leave it alone, since it may be an
+   old visit's. So a visit is billed again if its invoice has both the visit and the container
+   wrong, and so is a move that was invoiced under another visit before it was made. Requiring
+   every invoiced visit to be in the records would catch most of those, but the records could then
+   never drop one.
+8. **Is a container ready on time if somebody else's hold covers its cutoff?** We say no, whoever
+   caused the hold. So the shipper's own later delays can take days of the ship's delay, and get no
+   relief. The alternative is to count only the holds that are ruled the shipper's.
+9. **Which cutoff counts if a container is rolled before it?** Either ship's will do, unless the
+   shipper caused the roll, when only the old ship's counts for that ship's delay. A container with
+   no new ship yet has only the old one. The alternative is to count only the cutoff of the ship
+   that it was on at the time.
+10. **Who pays if a shipper takes its container off a late ship?** That ship's delay keeps its days,
+    even those after the roll, and the roll has only the days that it added. The alternative is to
+    treat the two as overlapping from the day of the roll.
+11. **What if `as_of` is mistyped?** The library has no clock, and trusts it. A run that's dated
+    years ahead issues documents with that date, and their visits are then held back until it comes.
+    The command could refuse an `as_of` that's after today.
 
 ## Rules that must always hold
 1. Each day in the yard is free, waived or charged to exactly one party.

@@ -101,6 +101,8 @@ and mixed-up ids:
 - A move that stands under another visit isn't billed again.
 - An invoice for the wrong container is replaced, and lines that are still right are left alone.
 - A second rebill issues nothing.
+- Two ways of writing a container's number are taken for the same container. The proofs above take
+  that comparison as given.
 
 Reading, printing and the dates and serial numbers on documents are only tested too, and so is
 saving, under crashes, power cuts and two runs at once. Each run checks that the records agree with
