@@ -2,6 +2,9 @@
 import server/scenarios {
   CommandResult, check_all_or_nothing, check_concurrent, run_command, write_file,
 }
+import ./records { Hold, Roll, Ruling, SailingChange }
+import ./samples { change, march, on_schedule, ruling }
+import ./tariff { Tier }
 
 const example_records: [u8] = embed "../examples/records.json"
 const example_ledger: [u8] = embed "../examples/ledger.json"
@@ -195,4 +198,176 @@ test "two commands at once act as if one ran after the other" with scenarios {
 
 test "whatever fails, the ledger is the old one or the new one" with scenarios {
   with_tool(() => check_all_or_nothing("rebill records ledger", reads: ["show ledger"]))
+}
+
+// It's in the yard with its papers on the 6th, and has the example's tariff.
+fn ready_on_the_6th() -> Records {
+  var given = on_schedule()
+  given.tariffs[0].free_days = 3
+  given.tariffs[0].scale = [
+    Tier { from_day: 1, rate: 10 },
+    Tier { from_day: 4, rate: 20 },
+    Tier { from_day: 7, rate: 40 },
+  ]
+  given.visits[0].gate_in = march(6)
+  given.visits[0].ready = march(6)
+  given
+}
+
+// The hold H covers the cutoff on the 8th, and has no ruling yet. Then the ship is a week late.
+fn held_over_cutoff() -> Records {
+  var given = ready_on_the_6th()
+  given.sailings[0].changes = [SailingChange { ..change("late", 9, 17), cutoff: march(8) }]
+  given.visits[0].holds = [Hold { id: "H", placed: march(8), released: march(9) }]
+  given.visits[0].left = march(17)
+  given.rulings = [ruling("late", :line)]
+  given
+}
+
+// After that, the shipper asks for the next week's ship.
+fn held_then_own_roll() -> Records {
+  var given = held_over_cutoff()
+  given.visits[0].rolls = [Roll { id: "R", date: march(17), to: "C" }]
+  given.visits[0].left = march(24)
+  given.rulings.push(ruling("R", :shipper))
+  given
+}
+
+// Moves the samples' March to 2024, which is in the simulated machine's past.
+fn write_records(path: Str, given: Records) {
+  write_file(path, json.encode(given).replace("2027-", "2024-"))
+}
+
+const statement_through_late_ship = """
+  V1: MSKU1234565, shipped by Acme Tea with Blue Line
+  date        item    payer    price  relief  delay
+  2024-03-06  day 1   free      0.00
+  2024-03-07  day 2   free      0.00
+  2024-03-08  day 3   free      0.00
+  2024-03-09  day 4   shipper  10.00
+  2024-03-10  day 5   shipper  10.00
+  2024-03-11  day 6   line     10.00          late
+  2024-03-12  day 7   line     20.00          late
+  2024-03-13  day 8   line     20.00          late
+  2024-03-14  day 9   line     20.00          late
+  2024-03-15  day 10  line     40.00          late
+  2024-03-16  day 11  line     40.00          late
+  2024-03-17  day 12  line     40.00          late
+
+  """
+
+test "somebody else's hold over the cutoff doesn't cost a shipper its relief" with scenarios {
+  var given = held_then_own_roll()
+  given.rulings.push(ruling("H", each(:line, :terminal, :nobody)))
+  own_days = """
+    2024-03-18  day 13  shipper  40.00   30.00  R
+    2024-03-19  day 14  shipper  40.00   20.00  R
+    2024-03-20  day 15  shipper  40.00   20.00  R
+    2024-03-21  day 16  shipper  40.00   20.00  R
+    2024-03-22  day 17  shipper  40.00          R
+    2024-03-23  day 18  shipper  40.00          R
+    2024-03-24  day 19  shipper  40.00          R
+
+    """
+  with_tool(() => {
+    write_records("records", given)
+    expect run_command("statement records")
+      == CommandResult { stdout: statement_through_late_ship + own_days }
+  })
+}
+
+test "a shipper's own hold over the cutoff does" with scenarios {
+  var given = held_then_own_roll()
+  given.rulings.push(ruling("H", :shipper))
+  own_days = """
+    2024-03-18  day 13  shipper  40.00          R
+    2024-03-19  day 14  shipper  40.00          R
+    2024-03-20  day 15  shipper  40.00          R
+    2024-03-21  day 16  shipper  40.00          R
+    2024-03-22  day 17  shipper  40.00          R
+    2024-03-23  day 18  shipper  40.00          R
+    2024-03-24  day 19  shipper  40.00          R
+
+    """
+  with_tool(() => {
+    write_records("records", given)
+    expect run_command("statement records")
+      == CommandResult { stdout: statement_through_late_ship + own_days }
+  })
+}
+
+test "after an inspection over the cutoff, a shipper's hold takes no day of the ship's delay"
+    with scenarios {
+  var given = held_over_cutoff()
+  given.visits[0].holds.push(Hold { id: "H2", placed: march(12), released: march(14) })
+  given.rulings += [ruling("H", :nobody), ruling("H2", :shipper)]
+  with_tool(() => {
+    write_records("records", given)
+    expect run_command("statement records") == CommandResult { stdout: statement_through_late_ship }
+  })
+}
+
+test "a hold with no ruling costs no relief, until a rebill after it's ruled the shipper's"
+    with scenarios {
+  with_relief = """
+    Invoice INV-000001 of 2024-03-31
+    To Acme Tea (shipper), for MSKU1234565 (V1)
+    storage 2024-03-09            10.00
+    storage 2024-03-10            10.00
+    storage 2024-03-18            40.00
+      relief for a ship's delay  -30.00
+    storage 2024-03-19            40.00
+      relief for a ship's delay  -20.00
+    storage 2024-03-20            40.00
+      relief for a ship's delay  -20.00
+    storage 2024-03-21            40.00
+      relief for a ship's delay  -20.00
+    storage 2024-03-22            40.00
+    storage 2024-03-23            40.00
+    storage 2024-03-24            40.00
+    total due                    210.00
+
+    Invoice INV-000002 of 2024-03-31
+    To Blue Line (line), for MSKU1234565 (V1)
+    storage 2024-03-11   10.00
+    storage 2024-03-12   20.00
+    storage 2024-03-13   20.00
+    storage 2024-03-14   20.00
+    storage 2024-03-15   40.00
+    storage 2024-03-16   40.00
+    storage 2024-03-17   40.00
+    total due           190.00
+
+    """
+  corrections = """
+    Credit note CN-000001 of 2024-04-02, against INV-000001
+    To Acme Tea (shipper), for MSKU1234565 (V1)
+    storage 2024-03-18            40.00
+      relief for a ship's delay  -30.00
+    storage 2024-03-19            40.00
+      relief for a ship's delay  -20.00
+    storage 2024-03-20            40.00
+      relief for a ship's delay  -20.00
+    storage 2024-03-21            40.00
+      relief for a ship's delay  -20.00
+    total credited                70.00
+
+    Invoice INV-000003 of 2024-04-02
+    To Acme Tea (shipper), for MSKU1234565 (V1)
+    storage 2024-03-18   40.00
+    storage 2024-03-19   40.00
+    storage 2024-03-20   40.00
+    storage 2024-03-21   40.00
+    total due           160.00
+
+    """
+  var ruled = Records { ..held_then_own_roll(), as_of: march(33) }
+  ruled.rulings.push(Ruling { delay: "H", date: march(32), cause: :shipper })
+  with_tool(() => {
+    write_file("ledger", "[]")
+    write_records("unruled", held_then_own_roll())
+    write_records("ruled", ruled)
+    expect run_command("rebill unruled ledger") == CommandResult { stdout: with_relief }
+    expect run_command("rebill ruled ledger") == CommandResult { stdout: corrections }
+  })
 }
