@@ -1,7 +1,7 @@
 import json
 import ./blame { Cause }
 import ./money { Money }
-import ./records { Hold, Move, Name, Records, Roll, Sailing }
+import ./records { Hold, Move, Name, Records, Roll, Ruling, Sailing }
 import ./samples { change, march, on_schedule, ruling }
 import ./storage { Outcome }
 import ./stories { Few, ShipCause, Story }
@@ -209,7 +209,9 @@ fn missed_no_cutoff(given: Records, visit: Visit) -> Bool {
     taken_off = visit.rolls.get(at)?.date
     sailing = given.sailings.first_where(each => each.id == ship) else continue
     for cutoff in [sailing.cutoff] + sailing.changes.map(each => each.cutoff) {
-      if cutoff < (taken_off else march(999)) and not met_cutoff(visit, cutoff) { return false }
+      if cutoff < (taken_off else march(999)) and not met_cutoff(given, visit, cutoff) {
+        return false
+      }
     }
   }
 
@@ -218,6 +220,16 @@ fn missed_no_cutoff(given: Records, visit: Visit) -> Bool {
 
 // A hold that's released on the day that it's placed misses no cutoff. With one on each day, the
 // default table gives the shipper any extra day that isn't protected.
+fn with_own_hold_each_day(given: Records, at: Int) -> Records {
+  var held = copy given
+  for date in given.visits[at].gate_in.through(given.visits[at].left else given.as_of) {
+    held.visits[at].holds.push(Hold { id: "H {date}", placed: date, released: date })
+    held.rulings.push(ruling("H {date}", :shipper))
+  }
+
+  held
+}
+
 test "a shipper that missed no cutoff and asked for no roll pays for no extra day" (story: Story) {
   given = Records { ..story.records(), precedence: blame.default_precedence }
   for at, visit in given.visits {
@@ -226,14 +238,40 @@ test "a shipper that missed no cutoff and asked for no roll pays for no extra da
       or not missed_no_cutoff(given, visit)
     if is_at_fault { continue }
 
-    var held = copy given
-    for date in visit.gate_in.through(visit.left else given.as_of) {
-      held.visits[at].holds.push(Hold { id: "H {date}", placed: date, released: date })
-      held.rulings.push(ruling("H {date}", :shipper))
-    }
-
-    expect statement_of(held, at).days
+    expect statement_of(with_own_hold_each_day(given, at), at).days
       .all(day => day.delay is none or day.outcome != :charged(:shipper))
+  }
+}
+
+// It compares two bills, and doesn't ask who was ready. The hold is near one ship's cutoff, and has
+// no ruling, or one that overturns an earlier one. Relief on any other day has to stay as it was.
+test "a hold that isn't ruled the shipper's costs it nothing, and changes no other day" (
+  story: Story,
+  days_before: Few,
+  days_after: Few,
+  causes: (Cause, ShipCause)?,
+) {
+  for at in 0..story.shipments.size {
+    given = with_own_hold_each_day(story.records(), at)
+    unheld = statement_of(given, at).days
+    for ship in given.sailings {
+      cutoff = ship.cutoff.day
+      (placed, released) = (march(cutoff - days_before), march(cutoff + days_after))
+      var held = copy given
+      held.visits[at].holds.push(Hold { id: "other", placed, released })
+      if causes is some((overturned, latest)) {
+        held.rulings.push(ruling("other", latest))
+        held.rulings.push(Ruling { delay: "other", date: placed, cause: overturned })
+      } else if unheld.any(day => placed <= day.date <= released and day.delay is not none) {
+        expect statement_of(held, at) fails Undecided.unruled("other")
+        continue
+      }
+
+      expect shipper_total(held, at) <= shipper_total(given, at)
+      for number, day in statement_of(held, at).days {
+        expect day == unheld[number] or day.delay == "other"
+      }
+    }
   }
 }
 
@@ -277,10 +315,12 @@ test "a ship that a container is given after it left changes nobody's bill" (
 // Something that set the day on which the container was due to leave, or none if it had no ship.
 data Notice { id: Text, date: Date, due: Date?, was_ready: Bool }
 
-fn met_cutoff(visit: Visit, cutoff: Date) -> Bool {
+fn met_cutoff(given: Records, visit: Visit, cutoff: Date) -> Bool {
   visit.gate_in <= cutoff
     and (visit.ready is some(ready) and ready <= cutoff)
-    and visit.holds.all(hold => hold.placed > cutoff or (hold.released else march(999)) <= cutoff)
+    and visit.holds
+      .filter(hold => ruled(given, hold.id) == :shipper)
+      .all(hold => hold.placed > cutoff or (hold.released else march(999)) <= cutoff)
 }
 
 // The first notice is the booking. A story lists its rolls in order of date.
@@ -309,7 +349,10 @@ fn notices(given: Records, visit: Visit) -> List<Notice> {
 
     if due < booking.date { due = booking.date }
     found.push(Notice { id: booking.id, date: booking.date, due, was_ready })
-    if met_cutoff(visit, cutoff) or later.any(c => met_cutoff(visit, c.cutoff)) { was_ready = true }
+    if met_cutoff(given, visit, cutoff) or later.any(c => met_cutoff(given, visit, c.cutoff)) {
+      was_ready = true
+    }
+
     for c in later {
       found.push(Notice { id: c.id, date: c.announced, due: c.departs, was_ready })
     }
