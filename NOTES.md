@@ -25,9 +25,6 @@
    wrong, and so is a move that was invoiced under another visit before it was made. Requiring
    every invoiced visit to be in the records would catch most of those, but the records could then
    never drop one.
-8. **Is a container ready on time if somebody else's hold covers its cutoff?** We say no, whoever
-   caused the hold. So the shipper's own later delays can take days of the ship's delay, and get no
-   relief. The alternative is to count only the holds that are ruled the shipper's.
 9. **Which cutoff counts if a container is rolled before it?** Either ship's will do, unless the
    shipper caused the roll, when only the old ship's counts for that ship's delay. A container with
    no new ship yet has only the old one. The alternative is to count only the cutoff of the ship
@@ -42,7 +39,9 @@
 ## Rules that must always hold
 1. Each day in the yard is free, waived or charged to exactly one party.
 2. A change of payer never restarts the rising rate scale.
-3. A shipper whose container was ready on time pays nothing extra for a ship's delay.
+3. A shipper whose container was ready on time pays nothing extra for a ship's delay. It was ready
+   if, at the cutoff, it was in the yard with its papers complete, and under no hold that's ruled
+   its shipper's.
 4. Nobody pays for an extra day or move that they didn't cause.
 5. Nobody is charged twice. After a rebill, each party's invoices less its credit notes are exactly
    what it owes, and rebilling again issues nothing.
@@ -66,9 +65,12 @@ Delays
   shortened, and then the planned days. Days through the date of that change or roll stay as they
   were, even if it names a departure that had passed.
 - A hold covers the day that it's placed and the day that it's released.
-- A container is ready on time if, at the end of a cutoff day, it's in the yard, its papers are
-  complete and it has no hold. Any cutoff that was in force while it was booked on that ship will
-  do, and it then counts as on time for each later ship too.
+- Whether a container is ready on time is judged at the end of a cutoff day. Any cutoff that was in
+  force while it was booked on that ship will do, and it then counts as on time for each later ship
+  too.
+- A hold over a cutoff makes it late only if the latest ruling on that hold blames the shipper. One
+  with no ruling yet doesn't, and if it's later ruled the shipper's, the next rebill corrects the
+  bill. A hold's own days earn no relief.
 - If it's rolled on or before a cutoff day, and the shipper isn't ruled to have caused that, it's
   also on time for that ship if it is for the next one that it's given.
 - A delay needs a ruling only if it covers an extra day, or a move names it.

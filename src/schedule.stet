@@ -37,7 +37,7 @@ fn readiness(visit: Visit, legs: [Leg?], rolls: [Roll], yard: Yard) -> List<Bool
   require legs.size == rolls.size + 1
 
   // Meeting any cutoff that was announced counts, so that a change can't make a shipper late.
-  var was_ready = legs.map(leg => cutoffs(leg).any(cutoff => is_ready_on(visit, cutoff)))
+  var was_ready = legs.map(leg => cutoffs(leg).any(cutoff => is_ready_on(visit, cutoff, yard)))
 
   // Nor can somebody else's roll. If that came before a cutoff was over, the next ship's will do.
   for at, roll in reverse rolls {
@@ -82,10 +82,13 @@ fn cutoffs(leg: Leg?) -> List<Date> {
   [booked.cutoff] + booked.changes.map(change => change.cutoff)
 }
 
-fn is_ready_on(visit: Visit, cutoff: Date) -> Bool {
+// Only a hold that's ruled the shipper's makes it late, so one with no ruling yet doesn't.
+fn is_ready_on(visit: Visit, cutoff: Date, yard: Yard) -> Bool {
   ready = visit.ready else return false
   is_held = visit.holds.any(hold => {
-    hold.placed <= cutoff and not (hold.released is some(released) and released <= cutoff)
+    hold.placed <= cutoff
+      and not (hold.released is some(released) and released <= cutoff)
+      and yard.cause(hold.id) == :shipper
   })
 
   visit.gate_in <= cutoff and ready <= cutoff and not is_held

@@ -68,7 +68,7 @@ test "a roll with no new sailing lasts until the container is given one" {
   expect delays_in(given) == "R 11-24*"
 }
 
-test "ready on time means in the yard, with its papers and no hold, on the day of the cutoff" {
+test "ready on time means in the yard, with its papers and no hold of its own, at the cutoff" {
   (gate_in, papers, released, is_ready) =
     each((8, 8, 8, true), (9, 8, 8, false), (8, 9, 8, false), (8, 8, 9, false))
   var given = leaving_on(17)
@@ -76,7 +76,23 @@ test "ready on time means in the yard, with its papers and no hold, on the day o
   given.visits[0].ready = march(papers)
   given.visits[0].holds = [Hold { id: "H", placed: march(8), released: march(released) }]
   given.visits[0].rolls = [roll("R", 10, "B")]
+  given.rulings = [ruling("R", :line), ruling("H", :shipper)]
   expect delays_in(given) == if is_ready { "R 11-17*" } else { "R 11-17" }
+}
+
+test "somebody else's hold excuses no late gate-in, late papers or hold of the shipper's own" {
+  (gate_in, papers, own_released, is_ready) =
+    each((8, 8, 8, true), (9, 8, 8, false), (8, 9, 8, false), (8, 8, 9, false))
+  var given = leaving_on(17)
+  given.visits[0].gate_in = march(gate_in)
+  given.visits[0].ready = march(papers)
+  given.visits[0].holds = [
+    Hold { id: "H", placed: march(7), released: march(12) },
+    Hold { id: "own", placed: march(8), released: march(own_released) },
+  ]
+  given.visits[0].rolls = [roll("R", 10, "B")]
+  given.rulings = [ruling("R", :line), ruling("H", :line), ruling("own", :shipper)]
+  expect delays_in(given) == if is_ready { "R 11-17*, H 11-12" } else { "R 11-17, H 11-12" }
 }
 
 test "a cutoff that's brought forward doesn't make a shipper late" {
@@ -92,6 +108,7 @@ test "a shipper that missed one ship can be on time for the next" {
   given.visits[0].holds = [Hold { id: "H", placed: march(7), released: march(12) }]
   given.visits[0].rolls = [roll("R", 10, "B")]
   given.sailings[1].changes = [change("B late", 14, 19)]
+  given.rulings = [ruling("R", :line), ruling("B late", :line), ruling("H", :shipper)]
   expect delays_in(given) == "R 11-17, B late 18-19*, H 11-12"
 }
 
@@ -126,6 +143,7 @@ test "a container that was ready stays so, though it's held over the next ship's
   given.visits[0].holds = [Hold { id: "H", placed: march(14), released: march(18) }]
   given.visits[0].rolls = [roll("R", 10, "B")]
   given.sailings[1].changes = [change("B late", 14, 19)]
+  given.rulings = [ruling("R", :line), ruling("B late", :line), ruling("H", :shipper)]
   expect delays_in(given) == "R 11-17*, B late 18-19*, H 14-18"
 }
 
