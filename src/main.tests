@@ -26,19 +26,19 @@ test "a statement shows who pays for each day and move" with scenarios {
   expected = """
     V1: MSKU1234565, shipped by Acme Tea with Blue Line
     date        item        payer      price  relief  delay
-    2027-03-06  day 1       free        0.00
-    2027-03-07  day 2       free        0.00
-    2027-03-08  day 3       free        0.00
-    2027-03-09  day 4       shipper    10.00
-    2027-03-10  day 5       shipper    10.00
-    2027-03-11  day 6       line       10.00          late-1
-    2027-03-12  day 7       line       20.00          late-1
-    2027-03-13  day 8       terminal   20.00          roll-1
-    2027-03-14  day 9       terminal   20.00          roll-1
-    2027-03-15  day 10      terminal   40.00          roll-1
-    2027-03-06  receive M1  shipper    50.00
-    2027-03-12  shift M2    terminal   35.00          roll-1
-    2027-03-15  load M3     shipper   120.00
+    2024-03-06  day 1       free        0.00
+    2024-03-07  day 2       free        0.00
+    2024-03-08  day 3       free        0.00
+    2024-03-09  day 4       shipper    10.00
+    2024-03-10  day 5       shipper    10.00
+    2024-03-11  day 6       line       10.00          late-1
+    2024-03-12  day 7       line       20.00          late-1
+    2024-03-13  day 8       terminal   20.00          roll-1
+    2024-03-14  day 9       terminal   20.00          roll-1
+    2024-03-15  day 10      terminal   40.00          roll-1
+    2024-03-06  receive M1  shipper    50.00
+    2024-03-12  shift M2    terminal   35.00          roll-1
+    2024-03-15  load M3     shipper   120.00
 
     """
   with_tool(() => {
@@ -49,10 +49,10 @@ test "a statement shows who pays for each day and move" with scenarios {
 
 test "a visit that's held back is reported, with exit code 1" with scenarios {
   with_tool(() => {
-    write_file("records", example_records.replace(`"left": "2027-03-15",`, ""))
+    write_file("records", example_records.replace(`"left": "2024-03-15",`, ""))
     expect run_command("statement records") == CommandResult {
       exit_code: 1,
-      stderr: "rolled: V1 is held back: no delay explains why it was still in the yard on 2027-03-16\n",
+      stderr: "rolled: V1 is held back: no delay explains why it was still in the yard on 2024-03-16\n",
     }
   })
 }
@@ -71,36 +71,36 @@ test "records that can't be used are refused, with exit code 2" with scenarios {
       `the records are refused: "visits[0]": line 41: hold isn't allowed here. Did you mean holds?`
     )
 
-    write_file("x", example_records.replace(`"left": "2027-03-15"`, `"left": "2027-03-14"`))
+    write_file("x", example_records.replace(`"left": "2024-03-15"`, `"left": "2024-03-14"`))
     expect run_command("statement x")
       == refusal(`the records are refused: "visits[0]": a move is outside its stay`)
   })
 }
 
 const example_documents = """
-  Credit note CN-000001 of 2027-03-18, against INV-000417
+  Credit note CN-000001 of 2024-03-18, against INV-000417
   To Acme Tea (shipper), for MSKU1234565 (V1)
   Storage 9 to 15 March  130.00
   move M2                 35.00
   total credited         165.00
 
-  Invoice INV-000418 of 2027-03-18
+  Invoice INV-000418 of 2024-03-18
   To Acme Tea (shipper), for MSKU1234565 (V1)
-  storage 2027-03-09  10.00
-  storage 2027-03-10  10.00
+  storage 2024-03-09  10.00
+  storage 2024-03-10  10.00
   total due           20.00
 
-  Invoice INV-000419 of 2027-03-18
+  Invoice INV-000419 of 2024-03-18
   To Blue Line (line), for MSKU1234565 (V1)
-  storage 2027-03-11  10.00
-  storage 2027-03-12  20.00
+  storage 2024-03-11  10.00
+  storage 2024-03-12  20.00
   total due           30.00
 
-  Invoice INV-000420 of 2027-03-18
+  Invoice INV-000420 of 2024-03-18
   To North Quay (terminal), for MSKU1234565 (V1)
-  storage 2027-03-13   20.00
-  storage 2027-03-14   20.00
-  storage 2027-03-15   40.00
+  storage 2024-03-13   20.00
+  storage 2024-03-14   20.00
+  storage 2024-03-15   40.00
   move M2              35.00
   total due           115.00
 
@@ -126,9 +126,9 @@ test "a dry run prints the same documents, and saves nothing" with scenarios {
 test "relief is shown beside the scale's rate" with scenarios {
   with_tool(() => {
     expect run_command("statement appealed").stdout
-      .contains("2027-03-15  day 10      shipper   40.00   20.00  roll-1\n")
+      .contains("2024-03-15  day 10      shipper   40.00   20.00  roll-1\n")
     expect run_command("rebill appealed ledger").stdout.contains("""
-      storage 2027-03-15            40.00
+      storage 2024-03-15            40.00
         relief for a ship's delay  -20.00
       total due                     70.00
       """)
@@ -150,8 +150,8 @@ test "a rebill reports a visit that's held back, and credits none of it" with sc
 test "an earlier invoice under a mistyped id is reported, and isn't billed again" with scenarios {
   (item, reason) = each(
     (`"lump_sum":"Storage 9 to 15 March"`, "it may be part of a lump sum that's invoiced"),
-    (`"storage":"2027-03-09"`, "its storage on 2027-03-09 is invoiced"),
-    (`"storage":"2027-03-05"`, "its move M1 may be invoiced"),
+    (`"storage":"2024-03-09"`, "its storage on 2024-03-09 is invoiced"),
+    (`"storage":"2024-03-05"`, "its move M1 may be invoiced"),
   )
   mistyped = example_ledger.replace("V1", "Vl").replace(`"lump_sum":"Storage 9 to 15 March"`, item)
   with_tool(() => {

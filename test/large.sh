@@ -5,21 +5,21 @@ set -e
 # Writes records of $1 containers, each rolled for $2's fault and in the yard from $3 to the 17th.
 records() {
   awk -v count="$1" -v cause="$2" -v gate_in="$3" 'BEGIN {
-    print "{\"terminal\":\"T\",\"as_of\":\"2027-03-31\",\"tariffs\":[{\"container_type\":\"40ft\","
+    print "{\"terminal\":\"T\",\"as_of\":\"2024-03-31\",\"tariffs\":[{\"container_type\":\"40ft\","
     print "\"from\":\"0000-01-01\",\"free_days\":5,"
     print "\"scale\":[{\"from_day\":1,\"rate\":10},{\"from_day\":6,\"rate\":20}],"
     print "\"moves\":{\"receive\":50,\"load\":120,\"shift\":35,\"inspect\":90}}],\"sailings\":["
-    print "{\"id\":\"A\",\"cutoff\":\"2027-03-08\",\"departs\":\"2027-03-10\"},"
-    print "{\"id\":\"B\",\"cutoff\":\"2027-03-15\",\"departs\":\"2027-03-17\"}],\"visits\":["
+    print "{\"id\":\"A\",\"cutoff\":\"2024-03-08\",\"departs\":\"2024-03-10\"},"
+    print "{\"id\":\"B\",\"cutoff\":\"2024-03-15\",\"departs\":\"2024-03-17\"}],\"visits\":["
     for (n = 1; n <= count; n++) {
       printf "{\"id\":\"V%d\",\"container\":\"C%d\",\"container_type\":\"40ft\",", n, n
       printf "\"shipper\":\"S\",\"line\":\"L\",\"sailing\":\"A\",\"booked\":\"%s\",", gate_in
-      printf "\"gate_in\":\"%s\",\"ready\":\"2027-03-04\",\"left\":\"2027-03-17\",", gate_in
-      printf "\"rolls\":[{\"id\":\"R%d\",\"date\":\"2027-03-10\",\"to\":\"B\"}]}", n
+      printf "\"gate_in\":\"%s\",\"ready\":\"2024-03-04\",\"left\":\"2024-03-17\",", gate_in
+      printf "\"rolls\":[{\"id\":\"R%d\",\"date\":\"2024-03-10\",\"to\":\"B\"}]}", n
       print (n < count ? "," : "],\"rulings\":[")
     }
     for (n = 1; n <= count; n++) {
-      printf "{\"delay\":\"R%d\",\"date\":\"2027-03-20\",\"cause\":\"%s\"}", n, cause
+      printf "{\"delay\":\"R%d\",\"date\":\"2024-03-20\",\"cause\":\"%s\"}", n, cause
       print (n < count ? "," : "]}")
     }
   }'
@@ -66,6 +66,6 @@ shift_ids() {
   expect_lines 0 '^total'
 }
 
-rebill_twice "${CONTAINERS:-50000}" 2027-03-03 120.00
+rebill_twice "${CONTAINERS:-50000}" 2024-03-03 120.00
 shift_ids "${CONTAINERS:-50000}"
-rebill_twice 1 "${LONG_AGO:-1927-03-03}" 140.00
+rebill_twice 1 "${LONG_AGO:-1924-03-03}" 140.00
