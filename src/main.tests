@@ -2,6 +2,7 @@
 import server/scenarios {
   CommandResult, check_all_or_nothing, check_concurrent, run_command, write_file,
 }
+import time { Date }
 import ./records { Hold, Roll, Ruling, SailingChange }
 import ./samples { change, march, on_schedule, ruling }
 import ./tariff { Tier }
@@ -369,5 +370,38 @@ test "a hold with no ruling costs no relief, until a rebill after it's ruled the
     write_records("ruled", ruled)
     expect run_command("rebill unruled ledger") == CommandResult { stdout: with_relief }
     expect run_command("rebill ruled ledger") == CommandResult { stdout: corrections }
+  })
+}
+
+fn future_refusal(as_of: Str) -> CommandResult {
+  refusal("the records are refused: as_of is in the future ({as_of})")
+}
+
+test "a mistyped year is refused, and the corrected records are then billed" with scenarios {
+  invoice = """
+    Invoice INV-000001 of 2024-03-31
+    To Acme Tea (shipper), for MSKU1234565 (V1)
+    storage 2024-03-09  10.00
+    storage 2024-03-10  10.00
+    total due           20.00
+
+    """
+  with_tool(() => {
+    write_file("ledger", "[]")
+    write_records("records", ready_on_the_6th())
+    write_records("mistyped", Records {
+      ..ready_on_the_6th(),
+      as_of: Date { year: 2204, month: 3, day: 31 },
+    })
+
+    expect run_command("rebill mistyped ledger") == future_refusal("2204-03-31")
+    expect scenarios.read_file("ledger") == "[]"
+    expect run_command("rebill mistyped ledger --dry-run")
+      == CommandResult { stdout: invoice.replace("2024-03-31", "2204-03-31") }
+    expect run_command("statement mistyped") == run_command("statement records")
+    expect run_command("rebill records ledger") == CommandResult { stdout: invoice }
+
+    // Now it would have issued nothing.
+    expect run_command("rebill mistyped ledger") == future_refusal("2204-03-31")
   })
 }
