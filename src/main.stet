@@ -3,6 +3,7 @@ import cli
 import io
 import json
 import system
+import time
 import ./ledger { Ledger }
 import ./rebilling { Run }
 import ./records { Records }
@@ -114,6 +115,14 @@ fn run(command: Command) -> u8 {
   // Only a rebill that isn't a dry run changes a file.
   claim before io.update(_, _) { command is :rebill(_, _, options) and not options.dry_run }
   claim never uses files except [io.read, io.update]
+
+  // Each document that's saved was in the ledger already, or is dated no later than tomorrow.
+  claim before Ledger.to_json(saved) {
+    every document in saved.documents {
+      (last parse_ledger returned had and had.documents.has(document))
+        or any Clock.now() returned now { time.days_between(time.date(now), document.date) <= 1 }
+    }
+  }
 
   output = match command {
     :statement(records, options) => statements(parse_yard(read_file(records)), options.visit)

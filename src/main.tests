@@ -405,3 +405,31 @@ test "a mistyped year is refused, and the corrected records are then billed" wit
     expect run_command("rebill mistyped ledger") == future_refusal("2204-03-31")
   })
 }
+
+fn set_clock(to: Moment) {
+  scenarios.move_clock(to - Moment.from_ms(scenarios.checkpoint().at))
+}
+
+// Rebills the example as of so many days after today, and checks the outcome.
+fn check_rebill_ahead(today: Date, second: Int, days_ahead: Int) {
+  as_of = today.plus_days(days_ahead) else panic("it's within a few centuries")
+  documents = example_documents.replace("2024-03-18", "{as_of}")
+  with_tool(() => {
+    write_file("records", example_records.replace("2024-03-18", "{as_of}"))
+    expect run_command("rebill records ledger --dry-run") == CommandResult { stdout: documents }
+
+    set_clock(today.start_of_day() + Duration.from_seconds(second))
+    if days_ahead <= 1 {
+      expect run_command("rebill records ledger") == CommandResult { stdout: documents }
+    } else {
+      expect run_command("rebill records ledger") == future_refusal("{as_of}")
+      expect scenarios.read_file_bytes("ledger") == example_ledger
+    }
+  })
+}
+
+test "as_of may be tomorrow in UTC and no later, whatever the time of day" with scenarios {
+  today =
+    each(march(10), Date { year: 2027, month: 12, day: 31 }, Date { year: 2028, month: 2, day: 28 })
+  check_rebill_ahead(today, each(0, 86_399), each(-1, 0, 1, 2, 366))
+}

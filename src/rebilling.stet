@@ -22,6 +22,7 @@ spec fn Run.rebilled(self, id: Name, yard: Yard) -> Bool {
 // in the records is left alone.
 pub fn rebill(edit books: Ledger, yard: Yard) -> Run {
   claim books.documents == old books.documents + result.issued
+  claim every document in result.issued { document.date == yard.records.as_of }
 
   // For each visit that's rebilled, the invoices less the credit notes are exactly what's owed.
   claim every visit in yard.records.visits {
@@ -69,6 +70,7 @@ pub fn rebill(edit books: Ledger, yard: Yard) -> Run {
 fn carry_out(edit books: Ledger, take plans: List<Plan>, yard: Yard) -> Run {
   require plans.size == yard.records.visits.size
   claim books.documents == old books.documents + result.issued
+  claim every document in result.issued { document.date == yard.records.as_of }
   claim every at, visit in yard.records.visits {
     result.rebilled(visit.id, yard) == ((old plans)[at] is :issue(_))
   }
@@ -96,6 +98,7 @@ fn carry_out(edit books: Ledger, take plans: List<Plan>, yard: Yard) -> Run {
   var held_back = List<HeldBack>()
   for at, decided in take plans {
     invariant (old books.documents).is_prefix_of(books.documents)
+    invariant every n in start..books.documents.size { books.documents[n].date == yard.records.as_of }
     invariant every held in held_back {
       any i in 0..at {
         visits[i].id == held.visit and (old plans)[i] == :held_back(held.reason)
@@ -144,7 +147,7 @@ spec fn is_posted(drafts: [Draft], visit: Name, before: [Document], after: [Docu
 fn issue_all(edit books: Ledger, take drafts: List<Draft>, visit: Name, date: Date) {
   claim (old books.documents).is_prefix_of(books.documents)
   claim every n in old books.documents.size..books.documents.size {
-    books.documents[n].visit == visit
+    books.documents[n].visit == visit and books.documents[n].date == date
   }
 
   claim books.documents.size == old books.documents.size + old drafts.size
@@ -155,7 +158,7 @@ fn issue_all(edit books: Ledger, take drafts: List<Draft>, visit: Name, date: Da
 
   for at, draft in take drafts {
     invariant every n in old books.documents.size..books.documents.size {
-      books.documents[n].visit == visit
+      books.documents[n].visit == visit and books.documents[n].date == date
     }
 
     invariant is_posted((old drafts)[..at], visit, old books.documents, books.documents)
