@@ -32,9 +32,6 @@
 10. **Who pays if a shipper takes its container off a late ship?** That ship's delay keeps its days,
     even those after the roll, and the roll has only the days that it added. The alternative is to
     treat the two as overlapping from the day of the roll.
-11. **What if `as_of` is mistyped?** The library has no clock, and trusts it. A run that's dated
-    years ahead issues documents with that date, and their visits are then held back until it comes.
-    The command could refuse an `as_of` that's after today.
 
 ## Rules that must always hold
 1. Each day in the yard is free, waived or charged to exactly one party.
@@ -46,6 +43,7 @@
 5. Nobody is charged twice. After a rebill, each party's invoices less its credit notes are exactly
    what it owes, and rebilling again issues nothing.
 6. An issued document is never changed or lost, and no two have the same number.
+7. The command never saves a new document that's dated more than a day after today's date in UTC.
 
 ## Other rules
 Days and rates
@@ -108,5 +106,7 @@ Refusals
 - Dates are out of order if a container leaves before its gate-in, its booking or a roll, a roll is
   before the booking, a move is outside the stay, a hold is released before it's placed, or a cutoff
   is after its departure. A sailing change, a hold or a ruling may be dated after the container left.
+- A `rebill` that isn't a dry run is refused if `as_of` is more than a day after today's date in
+  UTC, even if it would have issued nothing. The command reads the clock for that alone.
 - A ledger that's missing is refused, and so is one that repeats a number or credits a line that
   isn't standing.

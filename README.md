@@ -21,6 +21,9 @@ Build it with `stet build`, and try it on a container that met a late ship, a ho
 `statement` lists who pays for each day and move, for every visit or for `--visit ID`. `rebill`
 prints the new documents and adds them to the ledger, and `show` prints all that the ledger holds.
 
+`rebill` refuses records whose `as_of` is more than one day after today's date in UTC. `statement`
+and `rebill --dry-run` take any date, so they can show what a longer wait would cost.
+
 | Exit code | Meaning |
 |-|-|
 | 0 | Every visit was dealt with. |
@@ -92,9 +95,10 @@ Proved of a rebill, from any ledger:
 - A visit is held back only if its statement is refused, it has a document dated after `as_of`, or a
   line that may be its own stands under a visit that's held back or missing. The one other reason is
   that a party owes more for it than fits in 63 bits of cents.
-- It only adds documents to the ledger, and no two have the same number. A document's total is the
-  sum of its lines, less their relief.
-- The command changes a file only for a rebill that isn't a dry run.
+- It only adds documents to the ledger, each dated `as_of`, and no two have the same number. A
+  document's total is the sum of its lines, less their relief.
+- The command changes a file only for a rebill that isn't a dry run. The ledger that it hands over to
+  be saved has no new document dated more than a day after today in UTC, by the machine's clock.
 
 These are only tested, by examples and on generated histories with earlier invoices, revised records
 and mixed-up ids:
@@ -104,8 +108,9 @@ and mixed-up ids:
 - Two ways of writing a container's number are taken for the same container. The proofs above take
   that comparison as given.
 
-Reading, printing and the dates and serial numbers on documents are only tested too, and so is
-saving, under crashes, power cuts and two runs at once. Each run checks that the records agree with
-each other, and that each credit note cancels lines that are standing.
+Reading, printing, the serial numbers on documents and just which runs are refused for their `as_of`
+are only tested too, and so is saving, under crashes, power cuts and two runs at once. Each run
+checks that the records agree with each other, and that each credit note cancels lines that are
+standing.
 
 A run holds the whole ledger in memory. Rebilling 50,000 containers takes about a second and 600 MB.

@@ -5,3 +5,4 @@ limits src/main.stet
   may read args
   may edit $2
   only src/main may use files
+  only src/main may use Clock

@@ -1,9 +1,9 @@
-// The command that drives the library. This is the only module that reads files or prints.
+// The command that drives the library. Only this module prints, or uses files or the clock.
 import cli
 import io
 import json
 import system
-import time
+import time { Date }
 import ./ledger { Ledger }
 import ./rebilling { Run }
 import ./records { Records }
@@ -80,8 +80,18 @@ fn statements(checked: Yard, only: Text?) -> Output {
   output
 }
 
+// A document can't be changed, and holds its visit back until its date. A terminal's own date may
+// be one day ahead of UTC.
+fn refuse_future(as_of: Date) {
+  if time.days_between(time.date(Clock.now()), as_of) > 1 {
+    fail Failure.refused("the records are refused: as_of is in the future ({as_of})")
+  }
+}
+
 // Runs on the same ledger take turns, so two at once can't both invoice a day.
 fn rebill_and_save(checked: Yard, ledger_file: cli.File) -> Run {
+  refuse_future(checked.records.as_of)
+
   var outcome = Run {}
   io.update(ledger_file.path(), had => {
     // Starting a new ledger after a mistyped name would invoice everything again.
@@ -144,6 +154,7 @@ fn report_error(exit_code: u8, message: Str) -> u8 {
 
 fn main() -> u8 {
   claim never uses files except [run]
+  claim never uses Clock.now except [refuse_future]
 
   command = cli.read<Command>("rolled") catch e { return cli.report(e) }
   run(command) catch failure {

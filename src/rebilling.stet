@@ -98,7 +98,10 @@ fn carry_out(edit books: Ledger, take plans: List<Plan>, yard: Yard) -> Run {
   var held_back = List<HeldBack>()
   for at, decided in take plans {
     invariant (old books.documents).is_prefix_of(books.documents)
-    invariant every n in start..books.documents.size { books.documents[n].date == yard.records.as_of }
+    invariant every n in start..books.documents.size {
+      books.documents[n].date == yard.records.as_of
+    }
+
     invariant every held in held_back {
       any i in 0..at {
         visits[i].id == held.visit and (old plans)[i] == :held_back(held.reason)
