@@ -1,37 +1,10 @@
 # Notes
 
 ## Open questions about the spec
-1. **What if a ship's delay pushes the shipper's own later delay up the scale?** A ready container
-   waits a week for a late ship, and then its shipper asks for a later one. The scale mustn't
-   restart, so the shipper's days are dearer than they'd have been, yet it must pay nothing extra
-   for the ship's delay. We charge those days at the scale's full rate, and take the difference off
-   as *relief*, shown beside the rate. The terminal goes without it, since passing it to the line
-   would charge one day to two parties.
-2. **Is a roll a ship's delay?** We say yes, unless the shipper is ruled to have caused it.
-3. **What's in the precedence table?** The spec gives none. The terminal may supply one, and the
-   default is shipper, terminal, line, nobody. So a day is waived only if no party caused it.
-4. **What if a delay has no ruling yet, or no delay explains an extra day?** We don't guess. That
-   container is held back and reported, its invoices stand, and the others are billed.
-5. **Which days are extra, if the departure was brought forward and then put back?** We count from
-   the earliest day that the container was ever due to leave, whether it was moved to an earlier
-   ship or its own ship came early. But for the later delay, it would have left then. So that
-   delay's cause pays, even for days that the first booking would have cost the shipper.
-6. **Is a lump sum under another visit of the same container for this one?** It doesn't say, so we
-   hold this visit back if the dates allow it, and likewise for a move whose id both visits use.
-   That can hold back a container that really came back soon. To release it, put the other visit in
-   the records too, or correct the id.
-7. **Should an invoice that matches no visit stop the run?** We leave it alone, since it may be an
-   old visit's. So a visit is billed again if its invoice has both the visit and the container
-   wrong, and so is a move that was invoiced under another visit before it was made. Requiring
-   every invoiced visit to be in the records would catch most of those, but the records could then
-   never drop one.
-9. **Which cutoff counts if a container is rolled before it?** Either ship's will do, unless the
-   shipper caused the roll, when only the old ship's counts for that ship's delay. A container with
-   no new ship yet has only the old one. The alternative is to count only the cutoff of the ship
-   that it was on at the time.
-10. **Who pays if a shipper takes its container off a late ship?** That ship's delay keeps its days,
-    even those after the roll, and the roll has only the days that it added. The alternative is to
-    treat the two as overlapping from the day of the roll.
+1. **How should a ledger be mended that already has documents dated years ahead?** The command no
+   longer issues any, but those that were issued can't be changed. So they're kept when the ledger
+   is saved, and their visits are held back until that date, while the others are billed. The
+   alternative is to let a rebill credit them, with credit notes that are dated before them.
 
 ## Rules that must always hold
 1. Each day in the yard is free, waived or charged to exactly one party.
@@ -51,9 +24,18 @@ Days and rates
   One that's still in the yard is billed through `as_of`.
 - Free days are the first days of the stay, planned or extra. Waived days move the scale on too.
 - The tariff that's in force for the container's type at gate-in holds for the whole stay.
+- If a ship's delay pushes a ready shipper's own later days up the scale, they're charged at the
+  scale's full rate, and the difference is taken off as *relief*, shown beside the rate. The
+  terminal goes without it.
 - A scale that falls is refused. Amounts have two decimal places, one currency and no tax.
 
 Delays
+- A roll is a ship's delay, unless the shipper is ruled to have caused it.
+- The terminal may supply the precedence table. The default is shipper, terminal, line, nobody,
+  which waives a day only if no party caused it.
+- Extra days count from the earliest day that the container was ever due to leave, whether it was
+  moved to an earlier ship or its own ship came early. A later delay's cause pays for them, even for
+  days that the first booking would have cost the shipper.
 - The booked departure is the one that had been announced before the day of the booking. A roll
   lasts until the new ship's departure as announced before the day of the roll. A change that's
   announced on either day, or later, is a delay of its own, until the day of the next roll is over.
@@ -62,6 +44,8 @@ Delays
 - If a ship makes up time, or the container is moved to an earlier one, the delays so far are
   shortened, and then the planned days. Days through the date of that change or roll stay as they
   were, even if it names a departure that had passed.
+- If a shipper takes its container off a late ship, that ship's delay keeps its days, even those
+  after the roll, and the roll has only the days that it added.
 - A hold covers the day that it's placed and the day that it's released.
 - Whether a container is ready on time is judged at the end of a cutoff day. Any cutoff that was in
   force while it was booked on that ship will do, and it then counts as on time for each later ship
@@ -70,7 +54,8 @@ Delays
   with no ruling yet doesn't, and if it's later ruled the shipper's, the next rebill corrects the
   bill. A hold's own days earn no relief.
 - If it's rolled on or before a cutoff day, and the shipper isn't ruled to have caused that, it's
-  also on time for that ship if it is for the next one that it's given.
+  also on time for that ship if it is for the next one that it's given. After the shipper's own
+  roll, or with no new ship yet, only the old ship's cutoff counts for that ship's delay.
 - A delay needs a ruling only if it covers an extra day, or a move names it.
 - The latest ruling on a delay stands. A ruling that blames a shipper for a sailing change is
   refused.
@@ -89,7 +74,9 @@ Documents
 - Containers are told apart by the letters and digits of their numbers, whatever their case, so
   `MSKU1234565` is `msku 123456-5`. Ids and companies' names have to match exactly.
 - Numbers go on from the ledger's highest `INV-` and `CN-`.
-- A visit that's in the ledger and not in the records is left alone.
+- A visit that's in the ledger and not in the records is left alone, and doesn't stop the run.
+- A visit is held back if a delay that needs a ruling has none, or no delay explains an extra day.
+  It's reported, its invoices stand, and the others are billed.
 - A visit is also held back if it has a document dated after `as_of`, if a move names a delay that
   isn't its own, or if an invoice's total wouldn't fit in 63 bits of cents.
 - So is a visit that may be invoiced under another visit, if that one is held back or isn't in the
@@ -98,6 +85,8 @@ Documents
   - a lump sum, unless it was invoiced before this booking and gate-in
   - a move with the id of one that this visit would be charged for, unless it was invoiced before
     this move was made, or this move stands under this visit already
+- That can hold back a container that really came back soon. To release it, put the other visit in
+  the records too, or correct the id.
 
 Refusals
 - The whole run is refused for an unknown field, a repeated or unknown id, a visit with no tariff,
@@ -105,7 +94,8 @@ Refusals
   Sailing changes, rolls and holds share one set of ids.
 - Dates are out of order if a container leaves before its gate-in, its booking or a roll, a roll is
   before the booking, a move is outside the stay, a hold is released before it's placed, or a cutoff
-  is after its departure. A sailing change, a hold or a ruling may be dated after the container left.
+  is after its departure. A sailing change, a hold or a ruling may be dated after the container
+  left.
 - A `rebill` that isn't a dry run is refused if `as_of` is more than a day after today's date in
   UTC, even if it would have issued nothing. The command reads the clock for that alone.
 - A ledger that's missing is refused, and so is one that repeats a number or credits a line that

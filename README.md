@@ -7,7 +7,7 @@ credit notes and invoices that correct what was billed before.
 The shipper pays for the planned days, which end with the earliest departure that the container was
 ever due on. Each later day belongs to a delay: a sailing change, a roll or a customs hold. The
 terminal's ruling says who caused that, and where delays overlap, the precedence table picks one. A
-day that nobody caused is waived. NOTES.md has the finer rules, and the open questions.
+day that nobody caused is waived. NOTES.md has the finer rules.
 
 ## The command
 Build it with `stet build`, and try it on a container that met a late ship, a hold and a roll:
@@ -59,6 +59,11 @@ fn rebill_json(records_json: [u8], ledger_json: [u8]) -> Text {
 
 `rolled.Statement(checked, visit)` gives one visit's days and moves.
 
+## Limits
+- An invoice that has both its visit and its container wrong is billed again. So is a move that was
+  invoiced under another visit before it was made.
+- An `as_of` that's wrong but not in the future is believed, as is any `as_of` by the library.
+
 ## What's proved, and what's only tested
 The proofs cover the calls that return. None says that the program can't panic or run out of memory.
 
@@ -80,9 +85,9 @@ Proved of every statement that's made:
 
 Those proofs start from the container's schedule: the rolls and sailing changes that it saw, and
 whether it had been ready on time at each. Reading that from the records is only tested, by examples
-and against a slow model, on generated stories of several containers that share ships. So is which
-of two rulings or moves on one day came later, and that a statement is refused only when it has to
-be.
+and against a slow model, on generated stories of several containers that share ships. That includes
+which holds over a cutoff make a container late. Which of two rulings or moves on one day came later
+is only tested too, and so is that a statement is refused only when it has to be.
 
 ### Rebilling
 Proved of a rebill, from any ledger:
@@ -97,8 +102,8 @@ Proved of a rebill, from any ledger:
   that a party owes more for it than fits in 63 bits of cents.
 - It only adds documents to the ledger, each dated `as_of`, and no two have the same number. A
   document's total is the sum of its lines, less their relief.
-- The command changes a file only for a rebill that isn't a dry run. The ledger that it hands over to
-  be saved has no new document dated more than a day after today in UTC, by the machine's clock.
+- The command changes a file only for a rebill that isn't a dry run. The ledger that it hands over
+  to be saved has no new document dated more than a day after today in UTC, by the machine's clock.
 
 These are only tested, by examples and on generated histories with earlier invoices, revised records
 and mixed-up ids:
