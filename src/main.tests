@@ -3,7 +3,7 @@ import server/scenarios {
   CommandResult, check_all_or_nothing, check_concurrent, run_command, write_file,
 }
 import time { Date }
-import ./records { Hold, Roll, Ruling, SailingChange }
+import ./records { Hold, Roll, Ruling, SailingChange, Visit }
 import ./samples { change, march, on_schedule, ruling }
 import ./tariff { Tier }
 
@@ -432,4 +432,21 @@ test "as_of may be tomorrow in UTC and no later, whatever the time of day" with 
   today =
     each(march(10), Date { year: 2027, month: 12, day: 31 }, Date { year: 2028, month: 2, day: 28 })
   check_rebill_ahead(today, each(0, 86_399), each(-1, 0, 1, 2, 366))
+}
+
+test "a document that was dated years ahead is kept, and holds back only its own visit"
+    with scenarios {
+  var given = ready_on_the_6th()
+  given.visits.push(Visit { ..given.visits[0], id: "V2", container: "C2" })
+  with_tool(() => {
+    write_records("records", given)
+    write_file("ledger", example_ledger.replace("2024-03-15", "2072-03-15"))
+    before = run_command("show ledger").stdout
+    rebilled = run_command("rebill records ledger")
+    expect rebilled.exit_code == 1
+    expect rebilled.stderr
+      == "rolled: V1 is held back: it has a document dated 2072-03-15, which is after as_of\n"
+    expect rebilled.stdout.contains("for C2 (V2)")
+    expect run_command("show ledger").stdout == "{before}\n{rebilled.stdout}"
+  })
 }
