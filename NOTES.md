@@ -1,10 +1,9 @@
 # Notes
 
 ## Open questions about the spec
-1. **How should a ledger be mended that already has documents dated years ahead?** The command no
-   longer issues any, but those that were issued can't be changed. So they're kept when the ledger
-   is saved, and their visits are held back until that date, while the others are billed. The
-   alternative is to let a rebill credit them, with credit notes that are dated before them.
+1. **Should an invoice be `queried` if it holds back another visit?** One that's under a mistyped id
+   holds back the real visit, but its own visit isn't in the records, so a rebill would neither hold
+   that back nor credit it. It's therefore `current` or `overdue`, though it may well be wrong.
 
 ## Rules that must always hold
 1. Each day in the yard is free, waived or charged to exactly one party.
@@ -17,6 +16,12 @@
    what it owes, and rebilling again issues nothing.
 6. An issued document is never changed or lost, and no two have the same number.
 7. The command never saves a new document that's dated more than a day after today's date in UTC.
+8. Every cent is counted once. An account's balance is its invoices and refunds less its credit
+   notes and payments, and equals what's open less its credit. No account has both something open
+   and credit.
+9. One account's money never settles another's debt.
+10. An entry dated later never raises what's open on an earlier one, so what's settled stays
+    settled.
 
 ## Other rules
 Days and rates
@@ -88,6 +93,27 @@ Documents
 - That can hold back a container that really came back soon. To release it, put the other visit in
   the records too, or correct the id.
 
+Accounts
+- An account belongs to one party and name, and the terminal has none. Its entries are its
+  documents, payments and refunds dated through `as_of`, in date order. On one day, documents come
+  first, then payments, then refunds, each as listed. Oldest means first in this order.
+- A credit note dated before its invoice takes that invoice's date, and is shown with it.
+- Settling goes day by day:
+  1. An invoice or a refund opens for its amount.
+  2. A credit note, or a payment that names an invoice, reduces what's open on that invoice. Any
+     excess goes, at the end of that day, to the account's open invoices for the same visit, oldest
+     first.
+  3. What's left, with payments that name no invoice and earlier credit, goes to open refunds and
+     then to open invoices, oldest first.
+  4. What remains is the account's credit.
+- Whatever is open falls due `terms` days after its date. It's `current` through that day, and then
+  `overdue`. A due date past the calendar's end is shown as `after 9999`.
+- An open invoice is `queried` instead if a rebill with these records would hold back its visit or
+  credit any of its lines. That rebill sees the whole ledger, even documents dated after `as_of`.
+  Being queried doesn't affect settling.
+- Accounts are ordered by name in character-code order, a line before a shipper of the same name.
+- A payment or a refund may have a document's number as its id. It's still a separate entry.
+
 Refusals
 - The whole run is refused for an unknown field, a repeated or unknown id, a visit with no tariff,
   dates out of order, an event dated after `as_of`, or two visits of one container on the same day.
@@ -100,3 +126,11 @@ Refusals
   UTC, even if it would have issued nothing. The command reads the clock for that alone.
 - A ledger that's missing is refused, and so is one that repeats a number or credits a line that
   isn't standing.
+- `account` refuses the records and ledgers that a dry run does, and a `--company` that has no
+  account to print. It refuses these in the payments, even in entries dated after `as_of`, and names
+  the entry if there is one:
+  - an unknown field, or `terms` that isn't a whole number from 0 to 365
+  - an id that's repeated across payments and refunds
+  - an amount that isn't above zero in whole cents, or doesn't fit in 63 bits of them
+  - a payer that's the terminal, or has no invoice in the ledger
+  - a payment naming an invoice that's missing, isn't its payer's, or is dated after it

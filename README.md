@@ -63,6 +63,8 @@ fn rebill_json(records_json: [u8], ledger_json: [u8]) -> Text {
 - An invoice that has both its visit and its container wrong is billed again. So is a move that was
   invoiced under another visit before it was made.
 - An `as_of` that's wrong but not in the future is believed, as is any `as_of` by the library.
+- A document that's already dated years ahead stays in the ledger, and its visit stays held back
+  until that date. The other visits are billed.
 
 ## What's proved, and what's only tested
 The proofs cover the calls that return. None says that the program can't panic or run out of memory.
