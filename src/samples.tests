@@ -1,6 +1,9 @@
 // Records for the tests to start from. A date is a day of March 2027.
 import time { Date }
 import ./blame { Cause }
+import ./documents { Document, Line, Payer }
+import ./money { Price }
+import ./payments { Amount, Payment, Refund }
 import ./records { Name, Records, Ruling, Sailing, SailingChange, Visit }
 import ./tariff { MovePrices, Tariff, Tier }
 
@@ -60,4 +63,32 @@ pub fn on_schedule() -> Records {
     ],
     visits: [visit],
   }
+}
+
+pub const acme = Payer { party: :shipper, name: "Acme Tea" }
+
+// Acme Tea's invoice for a lump sum.
+pub fn lump_invoice(number: Name, day: Int, visit: Name, price: Price) -> Document {
+  Document {
+    kind: :invoice,
+    number,
+    date: march(day),
+    visit,
+    container: "C-{visit}",
+    payer: acme,
+    lines: [Line { item: :lump_sum("Storage"), price }],
+  }
+}
+
+// It cancels the whole invoice.
+pub fn credit_note(number: Name, day: Int, invoice: Document) -> Document {
+  Document { ..invoice, kind: :credit_note, number, credits: invoice.number, date: march(day) }
+}
+
+pub fn payment(id: Name, day: Int, amount: Amount, invoice: Name? = none) -> Payment {
+  Payment { id, date: march(day), amount, payer: acme, invoice }
+}
+
+pub fn refund(id: Name, day: Int, amount: Amount) -> Refund {
+  Refund { id, date: march(day), amount, payer: acme }
 }
