@@ -4,7 +4,9 @@ import io
 import json
 import system
 import time { Date }
+import ./accounts
 import ./ledger { Ledger }
+import ./payments { Payments }
 import ./rebilling { Run }
 import ./records { Records }
 import ./report
@@ -16,6 +18,8 @@ type Command =
   | statement(records: cli.File, StatementOptions)  // show who pays for each day and move
   | rebill(records: cli.File, ledger: cli.File, RebillOptions)  // issue credit notes and invoices
   | show(ledger: cli.File)  // show every document in the ledger
+  // show what each company owes
+  | account(records: cli.File, ledger: cli.File, payments: cli.File, AccountOptions)
 
 data StatementOptions {
   visit: Text?,  // show only this visit
@@ -25,8 +29,13 @@ data RebillOptions {
   dry_run: Bool,  // show the documents, and leave the ledger as it is
 }
 
+data AccountOptions {
+  company: Text?,  // show only this company's accounts
+}
+
 Command is cli.Cli
 StatementOptions is cli.Cli { visit as "--visit ID" }
+AccountOptions is cli.Cli { company as "--company NAME" }
 
 // Each holds the message for the user.
 type Failure = refused(Text) | output_lost(Text)
@@ -57,6 +66,12 @@ fn parse_yard(contents: [u8]) -> Yard {
     }
 
     fail Failure.refused("the records are refused: {reason}")
+  }
+}
+
+fn parse_payments(contents: [u8]) -> Payments {
+  Payments.from_json(contents) catch e {
+    fail Failure.refused("the payments are refused: {e.text()}")
   }
 }
 
@@ -121,6 +136,17 @@ fn rebill(checked: Yard, ledger_file: cli.File, is_dry_run: Bool) -> Output {
   }
 }
 
+fn list_accounts(checked: Yard, books: Ledger, paid: Payments, company: Text?) -> Output {
+  found = accounts.accounts(books, checked, paid, company) catch e {
+    fail Failure.refused(match e {
+      payments.Mismatch(mismatch) => "the payments are refused: {mismatch.text()}"
+      accounts.NoAccount(missing) => missing.text()
+    })
+  }
+
+  Output { sections: found.map(report.account_text) }
+}
+
 fn run(command: Command) -> u8 {
   // Only a rebill that isn't a dry run changes a file.
   claim before io.update(_, _) { command is :rebill(_, _, options) and not options.dry_run }
@@ -141,6 +167,12 @@ fn run(command: Command) -> u8 {
     :show(ledger_file) => Output {
       sections: parse_ledger(read_file(ledger_file)).documents.map(report.document_text),
     }
+    :account(records, ledger_file, payments_file, options) => list_accounts(
+      parse_yard(read_file(records)),
+      parse_ledger(read_file(ledger_file)),
+      parse_payments(read_file(payments_file)),
+      options.company,
+    )
   }
 
   for message in output.held_back { _ = report_error(1, message) }

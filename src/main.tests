@@ -3,8 +3,11 @@ import server/scenarios {
   CommandResult, check_all_or_nothing, check_concurrent, run_command, write_file,
 }
 import time { Date }
-import ./records { Hold, Roll, Ruling, SailingChange, Visit }
-import ./samples { change, march, on_schedule, ruling }
+import ./documents { Document, Line, Payer }
+import ./money { Price }
+import ./payments { Payment, Terms }
+import ./records { Hold, Name, Roll, Ruling, SailingChange, Visit }
+import ./samples { change, lump_invoice, march, on_schedule, payment, refund, ruling }
 import ./tariff { Tier }
 
 const example_records: [u8] = embed "../examples/records.json"
@@ -449,4 +452,322 @@ test "a document that was dated years ahead is kept, and holds back only its own
     expect rebilled.stdout.contains("for C2 (V2)")
     expect run_command("show ledger").stdout == "{before}\n{rebilled.stdout}"
   })
+}
+
+// The ship is four days late, which is the line's fault.
+fn behind_late_ship(as_of: Int) -> Records {
+  var given = Records { ..ready_on_the_6th(), as_of: march(as_of) }
+  given.sailings[0].changes = [SailingChange { ..change("late", 9, 14), cutoff: march(8) }]
+  given.visits[0].left = march(14)
+  given.rulings = [ruling("late", :line)]
+  given
+}
+
+const blue_line = Payer { party: :line, name: "Blue Line" }
+
+fn lump(serial: Int, day: Int, visit: Name, price: Price) -> Document {
+  containers = Map.of_pairs([
+    ("V1", "MSKU1234565"),
+    ("V2", "TCLU7654320"),
+    ("V3", "CAIU2223334"),
+    ("V4", "GESU5556667"),
+  ])
+
+  Document {
+    ..lump_invoice("INV-{serial.zero_pad(6)}", day, visit, price),
+    container: containers[visit],
+  }
+}
+
+// An invoice for these days of a stay that began on the 6th.
+fn itemized(serial: Int, day: Int, visit: Name, first: Int, last: Int) -> Document {
+  tariff = ready_on_the_6th().tariffs[0]
+  var lines = List<Line>()
+  for date in first..=last {
+    lines.push(Line { item: :storage(march(date)), price: tariff.daily_rate(date - 5) })
+  }
+
+  Document { ..lump(serial, day, visit, 0), lines }
+}
+
+// Adds what a rebill issues on the 31st.
+fn rebilled(take history: List<Document>, given: Records) -> List<Document> {
+  var books = Ledger(history)
+  _ = rebilling.rebill(edit books, Yard(Records { ..given, as_of: march(31) }))
+  books.documents
+}
+
+fn check_account(
+  given: Records,
+  history: [Document],
+  paid: Payments,
+  options: Str,
+  expected: CommandResult,
+) {
+  saved = json.encode(history).replace("2027-", "2024-")
+  with_tool(() => {
+    write_records("records", given)
+    write_file("ledger", saved)
+    write_file("payments", json.encode(paid).replace("2027-", "2024-"))
+    expect run_command("account records ledger payments {options}") == expected
+    expect scenarios.read_file("ledger") == saved
+  })
+}
+
+test "a shipper that paid before the rebill is in credit, and the terminal has no account"
+    with scenarios {
+  var given = behind_late_ship(41)
+  given.visits[0].rolls = [Roll { id: "R", date: march(14), to: "B" }]
+  given.visits[0].left = march(17)
+  given.rulings.push(ruling("R", :terminal))
+  history = rebilled([lump(1, 17, "V1", 210)], given)
+  paid = Payments { terms: 30, payments: [payment("P1", 20, 210, "INV-000001")] }
+  stdout = """
+    Account of Acme Tea (shipper) on 2024-04-10
+    date        entry                  container     amount  open  due  status
+    2024-03-17  invoice INV-000001     MSKU1234565   210.00
+    2024-03-20  payment P1                          -210.00
+    2024-03-31  credit note CN-000001  MSKU1234565  -210.00
+    2024-03-31  invoice INV-000002     MSKU1234565    20.00
+    current       0.00
+    overdue       0.00
+    queried       0.00
+    in credit   190.00
+    balance    -190.00
+
+    Account of Blue Line (line) on 2024-04-10
+    date        entry               container    amount   open  due         status
+    2024-03-31  invoice INV-000003  MSKU1234565   70.00  70.00  2024-04-30  current
+    current    70.00
+    overdue     0.00
+    queried     0.00
+    in credit   0.00
+    balance    70.00
+
+    """
+  check_account(given, history, paid, "", CommandResult { stdout })
+}
+
+fn three_lump_sums_rebilled() -> List<Document> {
+  history = [lump(1, 11, "V2", 100), lump(2, 12, "V3", 40), lump(3, 14, "V1", 90)]
+  rebilled(history, behind_late_ship(31))
+}
+
+test "what a credit note frees goes to its own visit, and then to the oldest invoice"
+    with scenarios {
+  paid = Payments { terms: 30, payments: [payment("P1", 20, 60.50, "INV-000003")] }
+  stdout = """
+    Account of Acme Tea (shipper) on 2024-04-11
+    date        entry                  container    amount   open  due         status
+    2024-03-11  invoice INV-000001     TCLU7654320  100.00  59.50  2024-04-10  overdue
+    2024-03-12  invoice INV-000002     CAIU2223334   40.00  40.00  2024-04-11  current
+    2024-03-14  invoice INV-000003     MSKU1234565   90.00
+    2024-03-20  payment P1                          -60.50
+    2024-03-31  credit note CN-000001  MSKU1234565  -90.00
+    2024-03-31  invoice INV-000004     MSKU1234565   20.00
+    current    40.00
+    overdue    59.50
+    queried     0.00
+    in credit   0.00
+    balance    99.50
+
+    """
+  check_account(
+    behind_late_ship(42),
+    three_lump_sums_rebilled(),
+    paid,
+    "--company 'Acme Tea'",
+    CommandResult { stdout },
+  )
+}
+
+test "payments count in date order, and entries after as_of are left out" with scenarios {
+  history = three_lump_sums_rebilled() + [lump(9, 52, "V4", 75)]
+  paid = Payments {
+    terms: 30,
+    payments: [
+      Payment { ..payment("P3", 52, 70, "INV-000005"), payer: blue_line },
+      payment("P2", 36, 105),
+      payment("P1", 33, 15, "INV-000003"),
+    ],
+  }
+
+  stdout = """
+    Account of Acme Tea (shipper) on 2024-04-20
+    date        entry                  container     amount   open  due         status
+    2024-03-11  invoice INV-000001     TCLU7654320   100.00
+    2024-03-12  invoice INV-000002     CAIU2223334    40.00  35.00  2024-04-11  overdue
+    2024-03-14  invoice INV-000003     MSKU1234565    90.00
+    2024-03-31  credit note CN-000001  MSKU1234565   -90.00
+    2024-03-31  invoice INV-000004     MSKU1234565    20.00   5.00  2024-04-30  current
+    2024-04-02  payment P1                           -15.00
+    2024-04-05  payment P2                          -105.00
+    current     5.00
+    overdue    35.00
+    queried     0.00
+    in credit   0.00
+    balance    40.00
+
+    Account of Blue Line (line) on 2024-04-20
+    date        entry               container    amount   open  due         status
+    2024-03-31  invoice INV-000005  MSKU1234565   70.00  70.00  2024-04-30  current
+    current    70.00
+    overdue     0.00
+    queried     0.00
+    in credit   0.00
+    balance    70.00
+
+    """
+  check_account(behind_late_ship(51), history, paid, "", CommandResult { stdout })
+}
+
+// It's rolled from the 10th to the 17th, and there's no ruling yet.
+fn rolled_a_week(as_of: Int) -> Records {
+  var given = Records { ..ready_on_the_6th(), as_of: march(as_of) }
+  given.visits[0].rolls = [Roll { id: "R", date: march(10), to: "B" }]
+  given.visits[0].left = march(17)
+  given
+}
+
+test "a refund of more than the credit is owed, and an appeal puts the line in credit"
+    with scenarios {
+  var given = Records { ..rolled_a_week(46), rulings: [ruling("R", :line)] }
+  var books = Ledger(rebilled([lump(1, 17, "V1", 210)], given))
+  given.rulings.push(Ruling { delay: "R", date: march(45), cause: :shipper })
+  _ = rebilling.rebill(edit books, Yard(given))
+  given.as_of = march(61)
+  paid = Payments {
+    terms: 14,
+    payments: [
+      payment("P1", 20, 210, "INV-000001"),
+      Payment { ..payment("P2", 39, 190, "INV-000003"), payer: blue_line },
+    ],
+    refunds: [refund("R1", 34, 200)],
+  }
+
+  stdout = """
+    Account of Acme Tea (shipper) on 2024-04-30
+    date        entry                  container     amount    open  due         status
+    2024-03-17  invoice INV-000001     MSKU1234565   210.00
+    2024-03-20  payment P1                          -210.00
+    2024-03-31  credit note CN-000001  MSKU1234565  -210.00
+    2024-03-31  invoice INV-000002     MSKU1234565    20.00
+    2024-04-03  refund R1                            200.00   10.00  2024-04-17  overdue
+    2024-04-15  invoice INV-000004     MSKU1234565   190.00  190.00  2024-04-29  overdue
+    current      0.00
+    overdue    200.00
+    queried      0.00
+    in credit    0.00
+    balance    200.00
+
+    Account of Blue Line (line) on 2024-04-30
+    date        entry                  container     amount  open  due  status
+    2024-03-31  invoice INV-000003     MSKU1234565   190.00
+    2024-04-08  payment P2                          -190.00
+    2024-04-15  credit note CN-000002  MSKU1234565  -190.00
+    current       0.00
+    overdue       0.00
+    queried       0.00
+    in credit   190.00
+    balance    -190.00
+
+    """
+  check_account(given, books.documents, paid, "", CommandResult { stdout })
+}
+
+test "an invoice that a rebill would hold back or credit is queried, with exit code 0"
+    with scenarios {
+  var given = Records { ..rolled_a_week(61), rulings: [ruling("R2", :line)] }
+  first = given.visits[0]
+  given.visits += [
+    Visit {
+      ..first,
+      id: "V2",
+      container: "TCLU7654320",
+      rolls: [Roll { ..first.rolls[0], id: "R2" }],
+    },
+    Visit { ..first, id: "V3", container: "CAIU2223334", rolls: [], left: march(10) },
+  ]
+  history = [
+    itemized(1, 9, "V3", 9, 9),
+    itemized(2, 10, "V2", 9, 10),
+    lump(3, 17, "V1", 210),
+    itemized(4, 17, "V2", 11, 12),
+    lump(5, 51, "V4", 75),
+  ]
+  paid = Payments { terms: 30, payments: [payment("P1", 25, 50, "INV-000003")] }
+  stdout = """
+    Account of Acme Tea (shipper) on 2024-04-30
+    date        entry               container    amount    open  due         status
+    2024-03-09  invoice INV-000001  CAIU2223334   10.00   10.00  2024-04-08  overdue
+    2024-03-10  invoice INV-000002  TCLU7654320   20.00   20.00  2024-04-09  overdue
+    2024-03-17  invoice INV-000003  MSKU1234565  210.00  160.00  2024-04-16  queried
+    2024-03-17  invoice INV-000004  TCLU7654320   30.00   30.00  2024-04-16  queried
+    2024-03-25  payment P1                       -50.00
+    2024-04-20  invoice INV-000005  GESU5556667   75.00   75.00  2024-05-20  current
+    current     75.00
+    overdue     30.00
+    queried    190.00
+    in credit    0.00
+    balance    295.00
+
+    """
+  check_account(given, history, paid, "", CommandResult { stdout })
+}
+
+const blue_shipper = Payer { party: :shipper, name: "Blue Line" }
+
+// Blue Line ships a container of its own, and this is the only payment.
+fn check_own_cargo(only: Payment, terms: Terms, options: Str, expected: CommandResult) {
+  var given = behind_late_ship(31)
+  given.visits[0].shipper = "Blue Line"
+  history = [lump(1, 11, "V2", 100), Document { ..lump(2, 14, "V1", 90), payer: blue_shipper }]
+  check_account(
+    given,
+    rebilled(history, given),
+    Payments { terms, payments: [only] },
+    options,
+    expected,
+  )
+}
+
+test "a company's credit as a shipper doesn't settle its debt as a line" with scenarios {
+  only = Payment { ..payment("P1", 31, 90, "INV-000002"), payer: blue_shipper }
+  stdout = """
+    Account of Blue Line (line) on 2024-03-31
+    date        entry               container    amount   open  due         status
+    2024-03-31  invoice INV-000004  MSKU1234565   70.00  70.00  2024-03-31  current
+    current    70.00
+    overdue     0.00
+    queried     0.00
+    in credit   0.00
+    balance    70.00
+
+    Account of Blue Line (shipper) on 2024-03-31
+    date        entry                  container    amount  open  due  status
+    2024-03-14  invoice INV-000002     MSKU1234565   90.00
+    2024-03-31  credit note CN-000001  MSKU1234565  -90.00
+    2024-03-31  invoice INV-000003     MSKU1234565   20.00
+    2024-03-31  payment P1                          -90.00
+    current      0.00
+    overdue      0.00
+    queried      0.00
+    in credit   70.00
+    balance    -70.00
+
+    """
+  check_own_cargo(only, 0, "--company 'Blue Line'", CommandResult { stdout })
+}
+
+test "a payment for another's invoice, or from an unknown payer, is refused by its id"
+    with scenarios {
+  misspelled = Payer { party: :shipper, name: "Acme Teas" }
+  (only, message) = each(
+    (payment("P7", 31, 70, "INV-000004"), "P7: the invoice that it names isn't its payer's"),
+    (
+      Payment { ..payment("P8", 31, 100), payer: misspelled },
+      "P8: its payer has no invoice in the ledger",
+    ),
+  )
+  check_own_cargo(only, 30, "", refusal("the payments are refused: {message}"))
 }

@@ -1,7 +1,9 @@
 // Lays out the library's results for people to read.
 import unicode
+import ./accounts { Account, Row, Status }
 import ./documents { Document, Item }
-import ./money { Price }
+import ./entries { EntryKind }
+import ./money { Money, Price }
 import ./records { Visit }
 import ./statement { Statement }
 import ./storage { Outcome }
@@ -65,4 +67,39 @@ pub fn document_text(document: Document) -> Text {
   "{document.kind.title} {document.number} of {document.date}{against}\n"
     + "To {document.payer.name} ({document.payer.party.name}), for {document.container} ({document.visit})\n"
     + unicode.format_table(rows, [:left, :right])
+}
+
+table kind_text(kind: EntryKind) -> Str {
+  :invoice(_)     => "invoice"
+  :credit_note(_) => "credit note"
+  :payment(_)     => "payment"
+  :refund         => "refund"
+}
+
+fn row_cells(row: Row) -> List<Text> {
+  entry = row.entry
+  cells: List<Text> = [
+    "{entry.date}",
+    "{kind_text(entry.kind)} {entry.id}",
+    entry.container else "",
+    Money.units(entry.change()).text(),
+  ]
+
+  debt = row.debt else return cells
+  due = if debt.due is some(date) { "{date}" } else { "after 9999" }
+  cells + [debt.open.text(), due, debt.status.name]
+}
+
+pub fn account_text(account: Account) -> Text {
+  var rows: List<List<Text>> = [["date", "entry", "container", "amount", "open", "due", "status"]]
+  for row in account.rows { rows.push(row_cells(row)) }
+
+  var totals = List<List<Text>>()
+  for status in Status.all { totals.push([status.name, account.total(status).text()]) }
+  totals.push(["in credit", account.credit.text()])
+  totals.push(["balance", account.balance().text()])
+
+  "Account of {account.payer.name} ({account.payer.party.name}) on {account.as_of}\n"
+    + unicode.format_table(rows, [:left, :left, :left, :right, :right])
+    + unicode.format_table(totals, [:left, :right])
 }
