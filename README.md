@@ -24,11 +24,36 @@ prints the new documents and adds them to the ledger, and `show` prints all that
 `rebill` refuses records whose `as_of` is more than one day after today's date in UTC. `statement`
 and `rebill --dry-run` take any date, so they can show what a longer wait would cost.
 
+`account` shows what each company owes on `as_of`, once its payments are counted, or with
+`--company NAME` what one does. It changes no file and takes any date. After the rebill above,
+
+    tmp/main account examples/records.json tmp/ledger.json examples/payments.json --company 'Acme Tea'
+
+shows that the shipper had overpaid, and has been refunded part of that:
+
+    Account of Acme Tea (shipper) on 2024-03-18
+    date        entry                  container     amount  open  due  status
+    2024-03-15  invoice INV-000417     MSKU1234565   335.00
+    2024-03-16  payment P1                          -335.00
+    2024-03-18  credit note CN-000001  MSKU1234565  -165.00
+    2024-03-18  invoice INV-000418     MSKU1234565    20.00
+    2024-03-18  refund R1                            100.00
+    current      0.00
+    overdue      0.00
+    queried      0.00
+    in credit   45.00
+    balance    -45.00
+
+What's still open is `current` until it's due, and then `overdue`. An invoice is `queried` instead if
+a rebill would credit any of it or hold back its visit.
+[examples/payments.json](examples/payments.json) shows every field of the payments. `terms` is the
+number of days to pay in, and only `invoice` and `refunds` may be left out.
+
 | Exit code | Meaning |
 |-|-|
-| 0 | Every visit was dealt with. |
+| 0 | Every visit was dealt with, or the accounts were printed. |
 | 1 | Some were held back, as for a missing ruling, and are listed on standard error. |
-| 2 | The arguments, the records or the ledger were refused, or a file couldn't be read or saved. |
+| 2 | The arguments or a file's contents were refused, or a file couldn't be read or saved. |
 | 3 | The output was lost. Any new documents are in the ledger. |
 
 [examples/records.json](examples/records.json) shows every field of the records, and
@@ -58,6 +83,8 @@ fn rebill_json(records_json: [u8], ledger_json: [u8]) -> Text {
 ```
 
 `rolled.Statement(checked, visit)` gives one visit's days and moves.
+`rolled.accounts(books, checked, rolled.Payments.from_json(payments_json))` gives the accounts, and
+a fourth argument names one company.
 
 ## Limits
 - An invoice that has both its visit and its container wrong is billed again. So is a move that was

@@ -3,11 +3,14 @@
 
 pub module
 
+import ./src/accounts as accounting
 import ./src/blame
 import ./src/documents
+import ./src/entries
 import ./src/handling
 import ./src/ledger
 import ./src/money
+import ./src/payments
 import ./src/plan
 import ./src/rebilling
 import ./src/records
@@ -23,6 +26,36 @@ pub fn rebill(edit books: Ledger, checked: Yard) -> Run { rebilling.rebill(edit 
 pub type Run = rebilling.Run
 pub type HeldBack = rebilling.HeldBack
 pub type Reason = plan.Reason
+
+// What each company owes on the records' `as_of`, or just one company. It fails with a Mismatch if
+// the payments don't fit the ledger, and with NoAccount if that company has nothing to show.
+pub fn accounts(
+  books: Ledger,
+  checked: Yard,
+  paid: Payments,
+  company: Text? = none,
+) -> List<Account> fails accounting.NoAccount | payments.Mismatch {
+  accounting.accounts(books, checked, paid, company)
+}
+
+pub type Account = accounting.Account
+pub type Row = accounting.Row
+pub type Debt = accounting.Debt
+pub type Status = accounting.Status
+pub type NoAccount = accounting.NoAccount
+pub type Entry = entries.Entry
+pub type EntryKind = entries.EntryKind
+pub type Total = money.Total
+
+// What has been paid, and paid back. `Payments.from_json` reads it, or fails with Unreadable.
+pub type Payments = payments.Payments
+pub type Payment = payments.Payment
+pub type Refund = payments.Refund
+pub type Terms = payments.Terms
+pub type Amount = payments.Amount
+pub type Unreadable = payments.Unreadable
+pub type Mismatch = payments.Mismatch
+pub type Problem = payments.Problem
 
 // What the terminal supplies. `Yard(records)` checks it, or fails with a Mistake.
 pub type Yard = yard.Yard

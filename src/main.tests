@@ -12,12 +12,14 @@ import ./tariff { Tier }
 
 const example_records: [u8] = embed "../examples/records.json"
 const example_ledger: [u8] = embed "../examples/ledger.json"
+const example_payments: [u8] = embed "../examples/payments.json"
 
 fn with_tool(scene: fn()) {
   scenarios.run(main, autostart: false, () => {
     write_file("records", example_records)
     write_file("appealed", example_records.replace(`"cause": "terminal"`, `"cause": "shipper"`))
     write_file("ledger", example_ledger)
+    write_file("payments", example_payments)
     scene()
   })
 }
@@ -196,7 +198,12 @@ test "if the output is lost, the exit code is 3 and the documents are in the led
 }
 
 test "two commands at once act as if one ran after the other" with scenarios {
-  second = each("rebill records ledger", "rebill appealed ledger", "show ledger")
+  second = each(
+    "rebill records ledger",
+    "rebill appealed ledger",
+    "show ledger",
+    "account records ledger payments",
+  )
   with_tool(() => check_concurrent("rebill records ledger", second, reads: ["show ledger"]))
 }
 
@@ -770,4 +777,67 @@ test "a payment for another's invoice, or from an unknown payer, is refused by i
     ),
   )
   check_own_cargo(only, 30, "", refusal("the payments are refused: {message}"))
+}
+
+test "the README's account is as it shows" with scenarios {
+  stdout = """
+    Account of Acme Tea (shipper) on 2024-03-18
+    date        entry                  container     amount  open  due  status
+    2024-03-15  invoice INV-000417     MSKU1234565   335.00
+    2024-03-16  payment P1                          -335.00
+    2024-03-18  credit note CN-000001  MSKU1234565  -165.00
+    2024-03-18  invoice INV-000418     MSKU1234565    20.00
+    2024-03-18  refund R1                            100.00
+    current      0.00
+    overdue      0.00
+    queried      0.00
+    in credit   45.00
+    balance    -45.00
+
+    """
+  with_tool(() => {
+    expect run_command("rebill records ledger").exit_code == 0
+    expect run_command("account records ledger payments --company 'Acme Tea'")
+      == CommandResult { stdout }
+  })
+}
+
+test "an account refuses payments that can't be read, and a company with no account"
+    with scenarios {
+  with_tool(() => {
+    expect run_command("account records ledger x") == refusal("x: no such file or folder")
+    expect run_command("account records ledger payments --company 'Blue Line'")
+      == refusal("there's no account for Blue Line")
+
+    write_file("x", example_payments.replace("100.00", "0.00"))
+    expect run_command("account records ledger x --company 'Acme Tea'")
+      == refusal(`the payments are refused: R1: "refunds[0].amount": must be above zero`)
+  })
+}
+
+test "an account refuses the records and ledgers that a dry run does" with scenarios {
+  files = each(
+    "missing ledger",
+    "records missing",
+    "unsailed ledger",
+    "records repeated",
+    "ledger records",
+  )
+  with_tool(() => {
+    write_file("unsailed", example_records.replace(`"to": "BOREAL-7"`, `"to": "BOREAL-8"`))
+    issued = Ledger.from_json(example_ledger).documents
+    write_file("repeated", json.encode(issued + issued))
+    refused = run_command("account {files} payments")
+    expect refused.exit_code == 2 and refused == run_command("rebill {files} --dry-run")
+  })
+}
+
+test "an account takes any as_of, even one whose debts fall due after the calendar ends"
+    with scenarios {
+  with_tool(() => {
+    write_file("records", example_records.replace("2024-03-18", "9999-12-31"))
+    write_file("payments", example_payments.replace("2024-03-18", "9999-12-31"))
+    listed = run_command("account records ledger payments")
+    expect listed.exit_code == 0 and listed.stdout.contains("100.00  100.00  after 9999  current\n")
+  })
 }
