@@ -66,6 +66,34 @@ shift_ids() {
   expect_lines 0 '^total'
 }
 
+# Has the shipper pay each of its $1 invoices of 150.00, each on a day of its own, and the line pay
+# all but one of its own without naming them. Then the shipper is owed the roll's days.
+settle_accounts() {
+  awk -v count="$1" 'BEGIN {
+    print "{\"terms\":30,\"payments\":["
+    for (n = 1; n <= count; n++) {
+      date = sprintf("%d-%02d-%02d", 2025 + int(n / 336), 1 + int(n / 28) % 12, 1 + n % 28)
+      printf "{\"id\":\"S%d\",\"date\":\"%s\",\"amount\":150,", n, date
+      printf "\"invoice\":\"INV-%06d\",\"payer\":{\"party\":\"shipper\",\"name\":\"S\"}}", n
+      if (n == count) break
+      printf ",{\"id\":\"L%d\",\"date\":\"%s\",\"amount\":120,", n, date
+      print "\"payer\":{\"party\":\"line\",\"name\":\"L\"}},"
+    }
+    print "]}"
+  }' > payments.json
+  sed 's/"as_of":"2024/"as_of":"9999/' second.json > later.json
+
+  "$PROGRAM" account later.json ledger.json payments.json > out
+  expect_lines $(($1 * 2 - 1)) ' payment '
+  expect_lines 1 '^overdue  *120.00$'
+  expect_lines 1 "^in credit  *$(($1 * 120)).00\$"
+
+  # By the first ruling, each of the line's invoices is wrong.
+  "$PROGRAM" account first.json ledger.json payments.json --company L > out
+  expect_lines "$1" ' queried$'
+}
+
 rebill_twice "${CONTAINERS:-50000}" 2024-03-03 120.00
+settle_accounts "${CONTAINERS:-50000}"
 shift_ids "${CONTAINERS:-50000}"
 rebill_twice 1 "${LONG_AGO:-1924-03-03}" 140.00
