@@ -8,8 +8,22 @@ pub data Settled { open: List<Price>, credit: i128 }
 
 // The entries have to be one account's, oldest first.
 pub fn settle(listed: [Entry]) -> Settled {
+  // Every cent is counted once.
+  claim cents_in(result.open) - result.credit == listed.sum(entry => entry.change())
+  claim result.credit >= 0
+  claim result.credit == 0 or every open in result.open { open == 0 }
+
+  // Only a debt is ever open, and never for more than its amount.
+  claim result.open.size == listed.size
+  claim every at, entry in listed { result.open[at].units <= max(entry.change(), 0) }
+
   var book = Book {}
   for at, entry in listed {
+    invariant book.open.size == at
+    invariant book.net() == listed[..at].sum(each => each.change())
+    invariant every n in 0..at { book.open[n].units <= max(listed[n].change(), 0) }
+    invariant at < listed.size or book.is_settled()
+
     book.enter(entry)
     if listed.get(at + 1)?.date != entry.date { book.end_day() }
   }
@@ -17,13 +31,15 @@ pub fn settle(listed: [Entry]) -> Settled {
   Settled { open: book.open, credit: book.credit }
 }
 
+pub spec fn cents_in(open: [Price]) -> Int { open.sum(amount => amount.units) }
+
 // The positions of some debts, oldest first. One that's paid off stays until it reaches the front.
 type Queue = Deque<Size>
 
 data Place { at: Size, visit: Name }
 
 // The cents that an invoice for this visit had no room for.
-data Excess { visit: Name, cents: Int }
+data Excess { visit: Name, cents: Int } where cents >= 0
 
 type Book {
   open: List<Price> = [],  // By the entry's position.
@@ -34,8 +50,30 @@ type Book {
   invoices: Queue = Queue(),
   invoices_by_visit: Map<Name, Queue> = Map(),
 }
+  claim @credit >= 0
+  claim every at, open in @open { open == 0 or @refunds.has(at) or @invoices.has(at) }
+  // What's settled stays settled.
+  claim every method { is_no_higher(@open, old @open) }
+
+spec fn is_no_higher(after: [Price], before: [Price]) -> Bool {
+  after.size >= before.size and every at in 0..before.size { after[at] <= before[at] }
+}
+
+// What the account owes, in cents.
+spec fn Book.net(self) -> Int {
+  cents_in(@open) - @credit - @excesses.sum(excess => excess.cents)
+}
+
+// No money is waiting that could go to a debt.
+spec fn Book.is_settled(self) -> Bool {
+  @excesses.is_empty() and (@credit == 0 or every open in @open { open == 0 })
+}
 
 fn Book.enter(edit self, entry: Entry) {
+  claim @net() == (old self).net() + entry.change()
+  claim @open.size == old @open.size + 1
+  claim @open[old @open.size].units <= max(entry.change(), 0)
+
   at = @open.size
   @open.push(if entry.is_debt() { entry.amount } else { 0 })
   match entry.kind {
@@ -59,7 +97,14 @@ fn Book.enter(edit self, entry: Entry) {
 }
 
 fn Book.end_day(edit self) {
-  for excess in @excesses {
+  claim @net() == (old self).net() and @is_settled()
+  claim @open.size == old @open.size
+
+  for at, excess in @excesses {
+    invariant @open.size == old @open.size and is_no_higher(@open, old @open) and @credit >= 0
+    invariant cents_in(@open) - @credit - @excesses[at..].sum(each => each.cents)
+      == (old self).net()
+
     @credit += pay_off(edit @open, edit @invoices_by_visit[excess.visit], excess.cents)
   }
 
@@ -70,8 +115,18 @@ fn Book.end_day(edit self) {
 
 // Spends the cents on the queue's debts, oldest first, and returns those that are left over.
 fn pay_off(edit open: List<Price>, edit queue: Queue, cents: i128) -> i128 {
+  require cents >= 0
+  claim cents_in(open) - result == cents_in(old open) - cents
+  claim open.size == old open.size and is_no_higher(open, old open)
+  claim result >= 0 and (result == 0 or queue.is_empty())
+  claim every n, amount in open { amount == 0 or queue.has(n) or not (old queue).has(n) }
+
   var left = cents
   while queue.first() is some(at) {
+    invariant left >= 0 and cents_in(open) - left == cents_in(old open) - cents
+    invariant open.size == old open.size and is_no_higher(open, old open)
+    invariant every n, amount in open { amount == 0 or queue.has(n) or not (old queue).has(n) }
+
     if left < open[at].units {
       open[at] -= Price.units(Int(left))
       return 0
