@@ -62,6 +62,11 @@ pub Mismatch is Shown {
 pub type Invoices = Map<Name, read Document>
 
 pub fn invoices_in(history: [Document]) -> Invoices {
+  claim every document in history { document.kind != :invoice or result.has(document.number) }
+  claim every number, invoice in result {
+    invoice.kind == :invoice and invoice.number == number and history.has(invoice)
+  }
+
   var invoices = Invoices()
   for document in history {
     if document.kind == :invoice { invoices[document.number] = document }
