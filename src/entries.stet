@@ -79,6 +79,8 @@ pub fn through(
   issued = history.map(document => document_entry(document, invoices))
   received = paid.payments.map(payment_entry)
   returned = paid.refunds.map(refund_entry)
+
+  // Each of the three lists makes up one term of `owed`.
   prove every payer: Payer {
     issued.sum(entry => share(entry, payer, as_of))
       == history.sum(document => billed(document, payer, as_of, invoices))

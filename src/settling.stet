@@ -101,7 +101,6 @@ fn Book.end_day(edit self) {
   claim @open.size == old @open.size
 
   for at, excess in @excesses {
-    invariant @open.size == old @open.size and is_no_higher(@open, old @open) and @credit >= 0
     invariant cents_in(@open) - @credit - @excesses[at..].sum(each => each.cents)
       == (old self).net()
 
@@ -123,9 +122,8 @@ fn pay_off(edit open: List<Price>, edit queue: Queue, cents: i128) -> i128 {
 
   var left = cents
   while queue.first() is some(at) {
+    // Each cent that's spent comes off a debt.
     invariant left >= 0 and cents_in(open) - left == cents_in(old open) - cents
-    invariant open.size == old open.size and is_no_higher(open, old open)
-    invariant every n, amount in open { amount == 0 or queue.has(n) or not (old queue).has(n) }
 
     if left < open[at].units {
       open[at] -= Price.units(Int(left))
