@@ -2,7 +2,8 @@
 
 A library that rebills storage and handling when an export container misses its booked ship, and a
 small command that drives it. It gives each extra day and move to whoever caused it, and issues the
-credit notes and invoices that correct what was billed before.
+credit notes and invoices that correct what was billed before. Given the payments, it also says what
+each company still owes.
 
 The shipper pays for the planned days, which end with the earliest departure that the container was
 ever due on. Each later day belongs to a delay: a sailing change, a roll or a customs hold. The
@@ -44,8 +45,8 @@ shows that the shipper had overpaid, and has been refunded part of that:
     in credit   45.00
     balance    -45.00
 
-What's still open is `current` until it's due, and then `overdue`. An invoice is `queried` instead if
-a rebill would credit any of it or hold back its visit.
+What's still open is `current` until it's due, and then `overdue`. An invoice is `queried` instead
+if a rebill would credit any of it or hold back its visit.
 [examples/payments.json](examples/payments.json) shows every field of the payments. `terms` is the
 number of days to pay in, and only `invoice` and `refunds` may be left out.
 
@@ -91,7 +92,7 @@ a fourth argument names one company.
   invoiced under another visit before it was made.
 - An `as_of` that's wrong but not in the future is believed, as is any `as_of` by the library.
 - A document that's already dated years ahead stays in the ledger, and its visit stays held back
-  until that date. The other visits are billed.
+  until that date. The other visits are billed. The visit's open invoices are `queried` until then.
 
 ## What's proved, and what's only tested
 The proofs cover the calls that return. None says that the program can't panic or run out of memory.
@@ -147,4 +148,21 @@ are only tested too, and so is saving, under crashes, power cuts and two runs at
 checks that the records agree with each other, and that each credit note cancels lines that are
 standing.
 
+### Accounts
+Proved of the accounts that are returned:
+- An account's balance is its payer's invoices and refunds less its credit notes and payments,
+  through `as_of`. It equals the current, overdue and queried totals less the credit. No account has
+  both something open and credit.
+- An account has only its own payer's entries, so no other account's money settles its debts.
+- The terminal has no account. Every other payer whose balance isn't zero has one, unless another
+  company was asked for.
+- Neither adding an entry nor ending a day raises what's open on an earlier entry. That a later
+  `as_of` therefore never shows more open on it is only tested, on generated histories.
+
+Which debt each cent settles is only tested, by examples and against a slow model. The order of
+entries and accounts, due dates, statuses, printing and just which payments are refused are only
+tested too, by examples.
+
+## Speed
 A run holds the whole ledger in memory. Rebilling 50,000 containers takes about a second and 600 MB.
+Their accounts, with 100,000 payments, take up to a second and a half and 700 MB.
