@@ -1,9 +1,11 @@
 # Notes
 
 ## Open questions about the spec
-1. **Should an invoice be `queried` if it holds back another visit?** One that's under a mistyped id
-   holds back the real visit, but its own visit isn't in the records, so a rebill would neither hold
-   that back nor credit it. It's therefore `current` or `overdue`, though it may well be wrong.
+1. **May `rebill --visit` charge twice until the next full rebill?** If a visit's days stand under
+   another visit in the records, a full rebill credits them there and invoices them here. The ticket
+   asks for that invoice, and forbids that credit note. Rule 5 outranks it, so the visit is held
+   back instead. A lump sum doesn't say what it's for, so one under the container's next visit can
+   do that too, though it may be that visit's own.
 
 ## Rules that must always hold
 1. Each day in the yard is free, waived or charged to exactly one party.
@@ -22,6 +24,9 @@
 9. One account's money never settles another's debt.
 10. An entry dated later never raises what's open on an earlier one, so what's settled stays
     settled.
+11. A run for one visit issues no document for any other visit.
+12. A full rebill that follows a run for one visit, with the same records, leaves each company owing
+    what a full rebill alone would have.
 
 ## Other rules
 Days and rates
@@ -93,6 +98,20 @@ Documents
 - That can hold back a container that really came back soon. To release it, put the other visit in
   the records too, or correct the id.
 
+A run for one visit
+- It issues what a full rebill would for that visit, in the same order, and its numbers leave no
+  gaps for other visits. If a full rebill would hold the visit back, so does this, for the same
+  reason. No other visit is reported.
+- It also holds the visit back if it might charge a second time for what a full rebill would credit
+  under another visit. That's when one of these stands there, for this container:
+  - a day that this run would invoice
+  - a lump sum that may be this visit's, as above, if this run would invoice a day or move that
+    doesn't stand under this visit already
+  - a move that may be this visit's, as above, and that a full rebill would credit
+- So that never holds back a visit that needs only credit notes, or nothing. To release one, rebill
+  the other visit first, or run a full rebill. Two visits that have each other's days need the full
+  one.
+
 Accounts
 - An account belongs to one party and name, and the terminal has none. Its entries are its
   documents, payments and refunds dated through `as_of`, in date order. On one day, documents come
@@ -108,8 +127,8 @@ Accounts
   4. What remains is the account's credit.
 - Whatever is open falls due `terms` days after its date. It's `current` through that day, and then
   `overdue`. A due date past the calendar's end is shown as `after 9999`.
-- An open invoice is `queried` instead if a rebill with these records would hold back its visit or
-  credit any of its lines. That rebill sees the whole ledger, even documents dated after `as_of`.
+- An open invoice is `queried` instead if a full rebill with these records would hold back its visit
+  or credit any of its lines. That rebill sees the whole ledger, even documents dated after `as_of`.
   Being queried doesn't affect settling.
 - Accounts are ordered by name in character-code order, a line before a shipper of the same name.
 - A payment or a refund may have a document's number as its id. It's still a separate entry.
@@ -124,6 +143,8 @@ Refusals
   left.
 - A `rebill` that isn't a dry run is refused if `as_of` is more than a day after today's date in
   UTC, even if it would have issued nothing. The command reads the clock for that alone.
+- A run for one visit is refused for whatever refuses a full rebill, and for an id that isn't a
+  visit in the records, even if the ledger has it.
 - A ledger that's missing is refused, and so is one that repeats a number or credits a line that
   isn't standing.
 - `account` refuses the records and ledgers that a dry run does, and a `--company` that has no

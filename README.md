@@ -46,7 +46,7 @@ shows that the shipper had overpaid, and has been refunded part of that:
     balance    -45.00
 
 What's still open is `current` until it's due, and then `overdue`. An invoice is `queried` instead
-if a rebill would credit any of it or hold back its visit.
+if a full rebill would credit any of it or hold back its visit.
 [examples/payments.json](examples/payments.json) shows every field of the payments. `terms` is the
 number of days to pay in, and only `invoice` and `refunds` may be left out.
 
@@ -93,6 +93,8 @@ a fourth argument names one company.
 - An `as_of` that's wrong but not in the future is believed, as is any `as_of` by the library.
 - A document that's already dated years ahead stays in the ledger, and its visit stays held back
   until that date. The other visits are billed. The visit's open invoices are `queried` until then.
+- An invoice under a mistyped visit id holds back the real visit, but isn't itself `queried`, since
+  its own visit isn't in the records. It's `current` or `overdue`, though it may well be wrong.
 
 ## What's proved, and what's only tested
 The proofs cover the calls that return. None says that the program can't panic or run out of memory.
