@@ -61,10 +61,38 @@ pub fn rebill(edit books: Ledger, yard: Yard) -> Run {
     }
   }
 
-  // Nothing is issued until it's known which visits are held back, since their lines will stand.
+  plans = plan_all(books, yard)
+  carry_out(edit books, plans, yard)
+}
+
+pub data NoVisit { id: Text }
+
+pub NoVisit is Shown {
+  fn text(self) -> Text { "there's no visit {@id}" }
+}
+
+// Does one visit's part of a full rebill, and leaves the others alone.
+pub fn rebill_visit(edit books: Ledger, yard: Yard, id: Str) -> Run fails NoVisit {
+  at = yard.records.visits.find_where(visit => visit.id == id) else fail NoVisit { id }
+  visit = yard.records.visits[at]
+
+  // Whether this visit is held back can depend on whether any other is.
+  plans = plan_all(books, yard)
+  match plans[at] {
+    :held_back(reason) => Run { held_back: [HeldBack { visit: visit.id, reason }] }
+    :issue(drafts) => {
+      start = books.documents.size
+      issue_all(edit books, drafts, visit.id, yard.records.as_of)
+      Run { issued: copy books.documents[start..] }
+    }
+  }
+}
+
+// Nothing is issued until it's known which visits are held back, since their lines will stand.
+fn plan_all(books: Ledger, yard: Yard) -> List<Plan> {
   var plans = yard.records.visits.map(visit => Plan(visit, books, yard))
   clashes.hold_back(edit plans, books, yard)
-  carry_out(edit books, plans, yard)
+  plans
 }
 
 fn carry_out(edit books: Ledger, take plans: List<Plan>, yard: Yard) -> Run {

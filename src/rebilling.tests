@@ -15,11 +15,13 @@ fn rolled_by(cause: Cause) -> Records {
   given
 }
 
+fn summary(document: Document) -> Text {
+  credits = if document.credits is some(invoice) { " for {invoice}" } else { "" }
+  "{document.number}{credits} {document.payer.name} {document.total()}"
+}
+
 fn issued(edit books: Ledger, given: Records) -> List<Text> {
-  rebill(edit books, Yard(given)).issued.map(document => {
-    credits = if document.credits is some(invoice) { " for {invoice}" } else { "" }
-    "{document.number}{credits} {document.payer.name} {document.total()}"
-  })
+  rebill(edit books, Yard(given)).issued.map(summary)
 }
 
 test "each new ruling moves just the extra days, and repeating a run issues nothing" {
@@ -250,6 +252,41 @@ test "a total that's too large holds the visit back, with nothing credited" {
   given.tariffs[0].free_days = 0
   expect rebill(edit books, Yard(given))
     == Run { held_back: [HeldBack { visit: "V1", reason: :too_large }] }
+}
+
+// Rebills one visit, which mustn't be held back.
+fn issued_for(id: Str, edit books: Ledger, given: Records) -> List<Text> {
+  run = rebill_visit(edit books, Yard(given), id)
+  expect run.held_back.is_empty()
+  run.issued.map(summary)
+}
+
+test "a run for one visit takes the next numbers, and leaves the others for a full rebill" {
+  var books = Ledger([]), given = rolled_by(:line)
+  _ = issued(edit books, rolled_by(:shipper))
+  given.visits.insert(0, Visit { ..on_schedule().visits[0], id: "V2", container: "TGHU7654321" })
+  expect issued_for("V1", edit books, given)
+    == ["CN-000001 for INV-000001 Acme Tea 120.00", "INV-000002 Blue Line 120.00"]
+  expect issued_for("V1", edit books, given).is_empty()
+  expect issued(edit books, given) == ["INV-000003 Acme Tea 30.00"]
+}
+
+test "a run for one visit reports just that visit, even if it's held back by way of the others" {
+  var books = Ledger([]), given = week_by_week(["V3", "V1", "V2"])
+  _ = issued(edit books, week_by_week(["V1", "V2"]))
+  given.visits[2].left = march(25)
+  given.visits.push(Visit { ..given.visits[0], id: "V4", container: "TGHU7654321" })
+  expect rebill_visit(edit books, Yard(given), "V3")
+    == Run { held_back: [elsewhere("V3", "V1", :storage(march(3)))] }
+  expect issued_for("V4", edit books, given) == ["INV-000003 Acme Tea 110.00"]
+}
+
+test "an id that isn't in the records is refused, even if the ledger has it" {
+  id = each("V0", "v1", "")
+  history = [samples.lump_invoice("A", 20, "V0", 30)]
+  var books = Ledger(history)
+  expect rebill_visit(edit books, Yard(on_schedule()), id) fails NoVisit { .. }
+  expect books.documents == history
 }
 
 // How often the documents have charged this line to this party, less how often they've credited it.
