@@ -3,7 +3,7 @@
 import time { Date }
 import ./documents { Item }
 import ./ledger { Billed, Ledger }
-import ./plan { Draft, Plan }
+import ./plan { Draft, Plan, Reason }
 import ./records { Name, Records, Visit, container_key, is_same_container }
 import ./yard { Yard }
 
@@ -208,4 +208,54 @@ fn may_be_for(billed: Billed, visit: Visit, drafts: [Draft], books: Ledger, as_o
         own => is_same_container(own.container, visit.container) and own.charge.line.item == item
       )
   }
+}
+
+// Why a visit's drafts can't be issued without the other visits' plans, or none if they can. Until
+// another visit is rebilled, the lines that its plan would credit still stand.
+pub fn reason_to_wait(
+  visit: Visit,
+  drafts: [Draft],
+  plans: [Plan],
+  books: Ledger,
+  given: Records,
+) -> Reason? {
+  require plans.size == given.visits.size
+
+  invoiced = invoiced_items(drafts)
+  own = books.billed(visit.id)
+    .filter(billed => is_same_container(billed.container, visit.container))
+  is_any_new = not Set.of(own.map(billed => billed.charge.line.item)).has_all(invoiced)
+  for at, other in given.visits {
+    if other.id == visit.id { continue }
+
+    // If it's held back, `hold_back` has looked at its lines.
+    :issue(waiting) = plans[at] else continue
+    for billed in books.billed(other.id) {
+      if not may_be_for(billed, visit, drafts, books, given.as_of) { continue }
+
+      item = billed.charge.line.item
+      may_repeat = match item {
+        :storage(_) => invoiced.has(item)
+        :lump_sum(_) => is_any_new
+
+        // One that isn't to be credited is the other visit's own move, which has the same id.
+        :move(_) => waiting.any(
+          draft => draft.credits == billed.invoice and draft.lines.has(billed.charge.line)
+        )
+      }
+
+      if may_repeat { return :billed_elsewhere(other.id, item) }
+    }
+  }
+
+  none
+}
+
+fn invoiced_items(drafts: [Draft]) -> Set<Item> {
+  var items = Set<Item>()
+  for draft in drafts {
+    if draft.credits is none { items.extend(draft.lines.map(line => line.item)) }
+  }
+
+  items
 }

@@ -84,8 +84,10 @@ fn items_of(visit: Visit) -> List<Item> {
 type LumpSums = Map<Name, List<Item>>
 
 // How often each container's days and moves are charged, to anybody and under any id.
-fn times_charged(history: [Document], lump_sums: LumpSums) -> Map<(Container, Item), Int> {
-  var times = Map<(Container, Item), Int>()
+type Times = Map<(Container, Item), Int>
+
+fn times_charged(history: [Document], lump_sums: LumpSums) -> Times {
+  var times = Times()
   for document in history {
     number = document.credits else document.number
     invoice = history.first_where(each => each.number == number) else panic("it credits an invoice")
@@ -124,18 +126,72 @@ test "whatever the ledger holds and however the ids were mixed up, nothing is bi
       }
       :rebill(entries, free_days) => {
         checked = Yard(records_of(entries, free_days))
+        check_one_by_one(books, checked, lump_sums)
+
         before = times_charged(books.documents, lump_sums)
         run = rebilling.rebill(edit books, checked)
-        for charged, times in times_charged(books.documents, lump_sums) {
-          expect 0 <= times <= max(before.get(charged) else 0, 1)
-        }
-
+        check_none_repeated(before, times_charged(books.documents, lump_sums))
         expect run.issued.all(document => run.held_back.all(held => held.visit != document.visit))
         expect rebilling.rebill(edit books, checked) == Run { held_back: run.held_back }
         check_reasons(run, books.documents, checked.records)
       }
     }
   }
+}
+
+fn check_none_repeated(before: Times, after: Times) {
+  for charged, times in after { expect 0 <= times <= max(before.get(charged) else 0, 1) }
+}
+
+// Rebills each visit by itself, in turn, and compares each run with a full rebill.
+fn check_one_by_one(start: Ledger, checked: Yard, lump_sums: LumpSums) {
+  var books = copy start
+  for visit in checked.records.visits {
+    before = times_charged(books.documents, lump_sums)
+    var full_alone = copy books
+    full = rebilling.rebill(edit full_alone, checked)
+    run = rebilling.rebill_visit(edit books, checked, visit.id)
+    check_none_repeated(before, times_charged(books.documents, lump_sums))
+    check_part(run, full, visit)
+
+    var full_after = copy books
+    expect rebilling.rebill(edit full_after, checked).held_back == full.held_back
+    expect owing(full_after.documents) == owing(full_alone.documents)
+  }
+}
+
+// The run is the visit's part of the full one, unless it has to wait for another visit's credit.
+fn check_part(run: Run, full: Run, visit: Visit) {
+  held_back = full.held_back.filter(held => held.visit == visit.id)
+  issued = full.issued.filter(document => document.visit == visit.id)
+  if run.held_back == held_back {
+    expect run.issued.map(unnumbered) == issued.map(unnumbered)
+    return
+  }
+
+  [held] = run.held_back else panic("only the one visit is reported")
+  :billed_elsewhere(other, item) = held.reason else panic("it has no other reason to wait")
+  expect held.visit == visit.id and other != visit.id and run.issued.is_empty()
+  expect issued.any(document => document.kind == :invoice)
+  expect full.issued.any(
+    document => document.kind == :credit_note
+      and document.visit == other
+      and container_named(document.container) == container_named(visit.container)
+      and document.lines.any(line => line.item == item)
+  )
+}
+
+fn unnumbered(document: Document) -> Document { Document { ..document, number: "-" } }
+
+// Each company's invoices less its credit notes, in cents.
+fn owing(history: [Document]) -> Map<Payer, Int> {
+  var cents = Map<Payer, Int>()
+  for document in history {
+    sign = if document.kind == :invoice { 1 } else { -1 }
+    cents.get_or_insert(document.payer, 0) += sign * document.total().units
+  }
+
+  cents
 }
 
 // If every delay has a ruling and every invoiced visit is in the records, nothing is held back.

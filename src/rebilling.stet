@@ -71,7 +71,8 @@ pub NoVisit is Shown {
   fn text(self) -> Text { "there's no visit {@id}" }
 }
 
-// Does one visit's part of a full rebill, and leaves the others alone.
+// Does one visit's part of a full rebill, and leaves the others alone. If that part might charge
+// again for something that stands under one of them, the visit is held back.
 pub fn rebill_visit(edit books: Ledger, yard: Yard, id: Str) -> Run fails NoVisit {
   at = yard.records.visits.find_where(visit => visit.id == id) else fail NoVisit { id }
   visit = yard.records.visits[at]
@@ -81,6 +82,10 @@ pub fn rebill_visit(edit books: Ledger, yard: Yard, id: Str) -> Run fails NoVisi
   match plans[at] {
     :held_back(reason) => Run { held_back: [HeldBack { visit: visit.id, reason }] }
     :issue(drafts) => {
+      if clashes.reason_to_wait(visit, drafts, plans, books, yard.records) is some(reason) {
+        return Run { held_back: [HeldBack { visit: visit.id, reason }] }
+      }
+
       start = books.documents.size
       issue_all(edit books, drafts, visit.id, yard.records.as_of)
       Run { issued: copy books.documents[start..] }

@@ -289,6 +289,72 @@ test "an id that isn't in the records is refused, even if the ledger has it" {
   expect books.documents == history
 }
 
+fn held_alone(id: Name, other: Name, item: Item) -> Run {
+  Run { held_back: [elsewhere(id, other, item)] }
+}
+
+test "a visit waits for the credit note of another that has its days or its move" {
+  item: Item = each(:storage(march(8)), :lump_sum("Storage"), :move("M"))
+  invoice = earlier_invoice("A", Line { item, price: 10 })
+  var books = Ledger([Document { ..invoice, visit: "V2" }]), given = on_schedule()
+  given.visits.push(Visit { ..given.visits[0], id: "V2", container: "TGHU7654321" })
+  given.visits[0].moves = [Move { id: "M", date: march(10), kind: :load }]
+  expect rebill_visit(edit books, Yard(given), "V1") == held_alone("V1", "V2", item)
+  expect issued_for("V2", edit books, given)
+    == ["CN-000001 for A Acme Tea 10.00", "INV-000001 Acme Tea 30.00"]
+  expect issued_for("V1", edit books, given) == ["INV-000002 Acme Tea 150.00"]
+}
+
+test "neither of two visits that swap their days can be rebilled alone" {
+  var books = Ledger([])
+  _ = issued(edit books, week_by_week(["V1", "V2"]))
+  swapped = Yard(week_by_week(["V2", "V1"]))
+  expect rebill_visit(edit books, swapped, "V1") == held_alone("V1", "V2", :storage(march(11)))
+  expect rebill_visit(edit books, swapped, "V2") == held_alone("V2", "V1", :storage(march(3)))
+}
+
+// V1 is billed by the first records. Then the line is invoiced under V2, which the second add.
+fn billed_with_stray(line: Line, first: Records, edit second: Records) -> Ledger {
+  var books = Ledger([])
+  _ = issued(edit books, first)
+  books.post(Document { ..earlier_invoice("A", line), visit: "V2" })
+  second.visits.push(Visit { ..on_schedule().visits[0], id: "V2", container: "TGHU7654321" })
+  books
+}
+
+test "a visit that needs no invoice doesn't wait for another visit" {
+  item: Item = each(:storage(march(8)), :storage(march(12)), :lump_sum("Storage"))
+  (cause, expected) = each<(Cause, List<Text>)>(
+    (:shipper, []),
+    (:nobody, ["CN-000001 for INV-000001 Acme Tea 120.00"]),
+  )
+  var given = rolled_by(cause)
+  var books = billed_with_stray(Line { item, price: 10 }, rolled_by(:shipper), edit given)
+  expect issued_for("V1", edit books, given) == expected
+}
+
+test "a new ruling waits only if another visit has one of the days that it moves" {
+  item: Item = each(:storage(march(8)), :storage(march(12)), :lump_sum("Storage"))
+  var given = rolled_by(:line)
+  var books = billed_with_stray(Line { item, price: 10 }, rolled_by(:shipper), edit given)
+  if item == :storage(march(12)) {
+    expect rebill_visit(edit books, Yard(given), "V1") == held_alone("V1", "V2", item)
+  } else {
+    expect issued_for("V1", edit books, given)
+      == ["CN-000001 for INV-000001 Acme Tea 120.00", "INV-000002 Blue Line 120.00"]
+  }
+}
+
+test "a visit doesn't wait for a move that's its container's next visit's own" {
+  var books = Ledger([]), given = week_by_week(["V1", "V2"])
+  for edit visit in given.visits {
+    visit.moves = [Move { id: "M1", date: visit.gate_in, kind: :receive }]
+  }
+
+  expect issued_for("V2", edit books, given) == ["INV-000001 Acme Tea 140.00"]
+  expect issued_for("V1", edit books, given) == ["INV-000002 Acme Tea 160.00"]
+}
+
 // How often the documents have charged this line to this party, less how often they've credited it.
 fn times_charged(history: [Document], party: Party, line: Line) -> Int {
   history.filter(document => document.payer.party == party).sum(document => {
