@@ -16,17 +16,23 @@ Build it with `stet build`, and try it on a container that met a late ship, a ho
     tmp/main statement examples/records.json
     cp examples/ledger.json tmp/ledger.json
     tmp/main rebill examples/records.json tmp/ledger.json --dry-run
+    tmp/main rebill examples/records.json tmp/ledger.json --visit V1
     tmp/main rebill examples/records.json tmp/ledger.json
     tmp/main show tmp/ledger.json
 
 `statement` lists who pays for each day and move, for every visit or for `--visit ID`. `rebill`
 prints the new documents and adds them to the ledger, and `show` prints all that the ledger holds.
 
+`rebill --visit ID` does just that visit's part of a full rebill, with or without `--dry-run`, and
+reports no other visit. It still checks all of the records and the ledger, and refuses an ID that
+isn't in the records. If it would invoice something that may still stand under another visit, it
+holds the visit back and names the other. Rebill that one first, or run a full rebill.
+
 `rebill` refuses records whose `as_of` is more than one day after today's date in UTC. `statement`
 and `rebill --dry-run` take any date, so they can show what a longer wait would cost.
 
 `account` shows what each company owes on `as_of`, once its payments are counted, or with
-`--company NAME` what one does. It changes no file and takes any date. After the rebill above,
+`--company NAME` what one does. It changes no file and takes any date. After the rebills above,
 
     tmp/main account examples/records.json tmp/ledger.json examples/payments.json --company 'Acme Tea'
 
@@ -52,7 +58,7 @@ number of days to pay in, and only `invoice` and `refunds` may be left out.
 
 | Exit code | Meaning |
 |-|-|
-| 0 | Every visit was dealt with, or the accounts were printed. |
+| 0 | Every visit that was asked for was dealt with, or the accounts were printed. |
 | 1 | Some were held back, as for a missing ruling, and are listed on standard error. |
 | 2 | The arguments or a file's contents were refused, or a file couldn't be read or saved. |
 | 3 | The output was lost. Any new documents are in the ledger. |

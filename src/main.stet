@@ -27,6 +27,7 @@ data StatementOptions {
 
 data RebillOptions {
   dry_run: Bool,  // show the documents, and leave the ledger as it is
+  visit: Text?,   // rebill only this visit
 }
 
 data AccountOptions {
@@ -35,6 +36,7 @@ data AccountOptions {
 
 Command is cli.Cli
 StatementOptions is cli.Cli { visit as "--visit ID" }
+RebillOptions is cli.Cli { visit as "--visit ID" }
 AccountOptions is cli.Cli { company as "--company NAME" }
 
 // Each holds the message for the user.
@@ -103,8 +105,13 @@ fn refuse_future(as_of: Date) {
   }
 }
 
+fn rebill_ledger(edit books: Ledger, checked: Yard, only: Text?) -> Run {
+  id = only else return rebilling.rebill(edit books, checked)
+  rebilling.rebill_visit(edit books, checked, id) catch e { fail Failure.refused(e.text()) }
+}
+
 // Runs on the same ledger take turns, so two at once can't both invoice a day.
-fn rebill_and_save(checked: Yard, ledger_file: cli.File) -> Run {
+fn rebill_and_save(checked: Yard, ledger_file: cli.File, only: Text?) -> Run {
   refuse_future(checked.records.as_of)
 
   var outcome = Run {}
@@ -113,7 +120,7 @@ fn rebill_and_save(checked: Yard, ledger_file: cli.File) -> Run {
     contents =
       had else fail Failure.refused("there's no such ledger. A new one is a file that holds []")
     var books = parse_ledger(contents)
-    outcome = rebilling.rebill(edit books, checked)
+    outcome = rebill_ledger(edit books, checked, only)
     if outcome.issued.is_empty() { copy contents } else { books.to_json().into_bytes() }
   }) catch io.Error(e) {
     fail Failure.refused("the ledger may not have been saved: {e.unquoted()}")
@@ -122,12 +129,12 @@ fn rebill_and_save(checked: Yard, ledger_file: cli.File) -> Run {
   outcome
 }
 
-fn rebill(checked: Yard, ledger_file: cli.File, is_dry_run: Bool) -> Output {
-  outcome = if is_dry_run {
+fn rebill(checked: Yard, ledger_file: cli.File, options: RebillOptions) -> Output {
+  outcome = if options.dry_run {
     var books = parse_ledger(read_file(ledger_file))
-    rebilling.rebill(edit books, checked)
+    rebill_ledger(edit books, checked, options.visit)
   } else {
-    rebill_and_save(checked, ledger_file)
+    rebill_and_save(checked, ledger_file, options.visit)
   }
 
   Output {
@@ -163,7 +170,7 @@ fn run(command: Command) -> u8 {
   output = match command {
     :statement(records, options) => statements(parse_yard(read_file(records)), options.visit)
     :rebill(records, ledger_file, options) =>
-      rebill(parse_yard(read_file(records)), ledger_file, options.dry_run)
+      rebill(parse_yard(read_file(records)), ledger_file, options)
     :show(ledger_file) => Output {
       sections: parse_ledger(read_file(ledger_file)).documents.map(report.document_text),
     }
