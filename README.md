@@ -89,6 +89,7 @@ fn rebill_json(records_json: [u8], ledger_json: [u8]) -> Text {
 }
 ```
 
+`rolled.rebill_visit(edit books, checked, id)` rebills one visit, or fails with `NoVisit`.
 `rolled.Statement(checked, visit)` gives one visit's days and moves.
 `rolled.accounts(books, checked, rolled.Payments.from_json(payments_json))` gives the accounts, and
 a fourth argument names one company.

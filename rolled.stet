@@ -23,7 +23,14 @@ import ./src/yard
 // along with the visits that it held back. A visit that isn't in the records is left alone.
 pub fn rebill(edit books: Ledger, checked: Yard) -> Run { rebilling.rebill(edit books, checked) }
 
+// Does just one visit's part of that. It also holds the visit back if it might charge again for
+// something that stands under another visit. It fails if the records have no visit with this id.
+pub fn rebill_visit(edit books: Ledger, checked: Yard, id: Str) -> Run fails rebilling.NoVisit {
+  rebilling.rebill_visit(edit books, checked, id)
+}
+
 pub type Run = rebilling.Run
+pub type NoVisit = rebilling.NoVisit
 pub type HeldBack = rebilling.HeldBack
 pub type Reason = plan.Reason
 

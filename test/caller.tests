@@ -16,6 +16,26 @@ test "a caller can rebill, save the ledger and read it again" {
   expect Ledger.from_json(books.to_json()).documents[1..] == run.issued
 }
 
+test "a caller can rebill one visit" {
+  var given = json.decode_strict<Records>(example_records)
+  given.visits.push(rolled.Visit {
+    ..given.visits[0],
+    id: "V2",
+    container: "C2",
+    rolls: [],
+    holds: [],
+  })
+
+  var books = Ledger.from_json(example_ledger)
+  expect rolled.rebill_visit(edit books, Yard(given), "V3") fails rolled.NoVisit { id: "V3" }
+
+  run = rolled.rebill_visit(edit books, Yard(given), "V1")
+  expect run.held_back.is_empty()
+  expect run.issued.map(document => document.number)
+    == ["CN-000001", "INV-000418", "INV-000419", "INV-000420"]
+  expect rolled.rebill(edit books, Yard(given)).held_back.map(held => held.visit) == ["V2"]
+}
+
 test "a caller can change the records, and see why a visit is held back" {
   var given = json.decode_strict<Records>(example_records)
   given.rulings.retain(ruling => ruling.delay != "roll-1")
