@@ -41,6 +41,12 @@ rebill_twice() {
   "$PROGRAM" rebill first.json ledger.json > out
   expect_lines "$1" '^Invoice'
 
+  cp ledger.json alone.json
+  "$PROGRAM" rebill second.json alone.json --visit "V$1" > out
+  expect_lines 2 '^total'
+  expect_lines 2 "^total.*  $3\$"
+  expect_lines 2 "(V$1)\$"
+
   "$PROGRAM" rebill second.json ledger.json > out
   expect_lines "$1" "^total credited  *$3\$"
   expect_lines "$1" "^total due  *$3\$"
@@ -64,6 +70,12 @@ shift_ids() {
   [ "$code" = 1 ] || { echo "expected the exit code 1, but got $code"; exit 1; }
   expect_lines "$1" 'is invoiced under the visit'
   expect_lines 0 '^total'
+
+  code=0
+  "$PROGRAM" rebill shifted.json ledger.json --visit "V$(($1 + 1))" > out 2>&1 || code=$?
+  [ "$code" = 1 ] || { echo "expected the exit code 1, but got $code"; exit 1; }
+  expect_lines 1 .
+  expect_lines 1 "is invoiced under the visit V$1\$"
 }
 
 # Has the shipper pay each of its $1 invoices of 150.00, each on a day of its own, and the line pay
