@@ -1,7 +1,7 @@
 // Finds the visits that may have been invoiced already, under another visit's id. If that other
 // visit isn't being rebilled, nothing would credit those lines, and they'd be billed again.
 import time { Date }
-import ./documents { Item }
+import ./documents { Item, Line }
 import ./ledger { Billed, Ledger }
 import ./plan { Draft, Plan, Reason }
 import ./records { Name, Records, Visit, container_key, is_same_container }
@@ -210,6 +210,25 @@ fn may_be_for(billed: Billed, visit: Visit, drafts: [Draft], books: Ledger, as_o
   }
 }
 
+spec fn is_day_of(billed: Billed, visit: Visit, as_of: Date) -> Bool {
+  billed.charge.line.item is :storage(_) and overlaps(billed, visit, as_of)
+}
+
+// None of the lines is for a day of the visit's stay that stands under `other`.
+pub spec fn has_no_day_of(
+  other: Name,
+  lines: [Line],
+  visit: Visit,
+  books: Ledger,
+  as_of: Date,
+) -> Bool {
+  every billed in books.billed(other) {
+    if is_day_of(billed, visit, as_of) {
+      every line in lines { line.item != billed.charge.line.item }
+    }
+  }
+}
+
 // Why a visit's drafts can't be issued without the other visits' plans, or none if they can. Until
 // another visit is rebilled, the lines that its plan would credit still stand.
 pub fn reason_to_wait(
@@ -220,17 +239,45 @@ pub fn reason_to_wait(
   given: Records,
 ) -> Reason? {
   require plans.size == given.visits.size
+  claim if result is some(reason) {
+    reason is :billed_elsewhere(other, item)
+      and other != visit.id
+      and is_clash(other, item, visit, books, given.as_of)
+  }
+
+  claim if result is none {
+    every at, other in given.visits {
+      every draft in drafts {
+        if other.id != visit.id and plans[at] is :issue(_) and draft.credits is none {
+          has_no_day_of(other.id, draft.lines, visit, books, given.as_of)
+        }
+      }
+    }
+  }
 
   invoiced = invoiced_items(drafts)
   own = books.billed(visit.id)
     .filter(billed => is_same_container(billed.container, visit.container))
   is_any_new = not Set.of(own.map(billed => billed.charge.line.item)).has_all(invoiced)
   for at, other in given.visits {
+    invariant every i in 0..at {
+      if given.visits[i].id != visit.id and plans[i] is :issue(_) {
+        every billed in books.billed(given.visits[i].id) {
+          not (is_day_of(billed, visit, given.as_of) and invoiced.has(billed.charge.line.item))
+        }
+      }
+    }
+
     if other.id == visit.id { continue }
 
     // If it's held back, `hold_back` has looked at its lines.
     :issue(waiting) = plans[at] else continue
-    for billed in books.billed(other.id) {
+    lines = books.billed(other.id)
+    for done, billed in lines {
+      invariant every n in 0..done {
+        not (is_day_of(lines[n], visit, given.as_of) and invoiced.has(lines[n].charge.line.item))
+      }
+
       if not may_be_for(billed, visit, drafts, books, given.as_of) { continue }
 
       item = billed.charge.line.item
@@ -252,6 +299,10 @@ pub fn reason_to_wait(
 }
 
 fn invoiced_items(drafts: [Draft]) -> Set<Item> {
+  claim every draft in drafts {
+    every line in draft.lines { draft.credits is not none or result.has(line.item) }
+  }
+
   var items = Set<Item>()
   for draft in drafts {
     if draft.credits is none { items.extend(draft.lines.map(line => line.item)) }

@@ -74,6 +74,58 @@ pub NoVisit is Shown {
 // Does one visit's part of a full rebill, and leaves the others alone. If that part might charge
 // again for something that stands under one of them, the visit is held back.
 pub fn rebill_visit(edit books: Ledger, yard: Yard, id: Str) -> Run fails NoVisit {
+  claim succeeds == any visit in yard.records.visits { visit.id == id }
+  claim if fails { identical(books, old books) }
+  claim if succeeds { books.documents == old books.documents + result.issued }
+
+  // No other visit gets a document, or is reported.
+  claim if succeeds {
+    every document in result.issued { document.visit == id and document.date == yard.records.as_of }
+  }
+
+  claim if succeeds {
+    every held in result.held_back { held.visit == id and result.issued.is_empty() }
+  }
+
+  // Unless it's held back, its invoices less its credit notes are exactly what's owed. If they were
+  // right already, it gets no more.
+  claim if succeeds {
+    every visit in yard.records.visits {
+      if visit.id == id {
+        (result.held_back.size > 0 or plan.settles(books.documents, [], visit, yard))
+          and (result.issued.is_empty() or not plan.is_right(old books, visit, yard))
+      }
+    }
+  }
+
+  // No day of its stay is invoiced while it stands under any other visit.
+  claim if succeeds {
+    every visit in yard.records.visits {
+      every document in result.issued {
+        every other: Name {
+          if visit.id == id and other != id and document.kind == :invoice {
+            clashes.has_no_day_of(other, document.lines, visit, old books, yard.records.as_of)
+          }
+        }
+      }
+    }
+  }
+
+  // It's only held back for the reason that's given.
+  claim if succeeds {
+    every visit in yard.records.visits {
+      every held in result.held_back {
+        if visit.id == id {
+          if held.reason is :billed_elsewhere(other, item) {
+            clashes.is_clash(other, item, visit, old books, yard.records.as_of)
+          } else {
+            plan.has_reason(held.reason, visit, old books, yard)
+          }
+        }
+      }
+    }
+  }
+
   at = yard.records.visits.find_where(visit => visit.id == id) else fail NoVisit { id }
   visit = yard.records.visits[at]
 
@@ -180,6 +232,10 @@ spec fn is_posted(drafts: [Draft], visit: Name, before: [Document], after: [Docu
   }
 }
 
+spec fn is_issue_of(document: Document, draft: Draft) -> Bool {
+  document.credits == draft.credits and document.lines == draft.lines
+}
+
 fn issue_all(edit books: Ledger, take drafts: List<Draft>, visit: Name, date: Date) {
   claim (old books.documents).is_prefix_of(books.documents)
   claim every n in old books.documents.size..books.documents.size {
@@ -187,6 +243,10 @@ fn issue_all(edit books: Ledger, take drafts: List<Draft>, visit: Name, date: Da
   }
 
   claim books.documents.size == old books.documents.size + old drafts.size
+  claim every at, draft in old drafts {
+    is_issue_of(books.documents[old books.documents.size + at], draft)
+  }
+
   claim is_posted(old drafts, visit, old books.documents, books.documents)
   claim every other: Name {
     other == visit or is_posted([], other, old books.documents, books.documents)
@@ -198,6 +258,9 @@ fn issue_all(edit books: Ledger, take drafts: List<Draft>, visit: Name, date: Da
     }
 
     invariant is_posted((old drafts)[..at], visit, old books.documents, books.documents)
+    invariant every i in 0..at {
+      is_issue_of(books.documents[old books.documents.size + i], (old drafts)[i])
+    }
 
     issue(edit books, draft, visit, date)
   }
