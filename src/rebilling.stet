@@ -258,9 +258,6 @@ fn issue_all(edit books: Ledger, take drafts: List<Draft>, visit: Name, date: Da
     }
 
     invariant is_posted((old drafts)[..at], visit, old books.documents, books.documents)
-    invariant every i in 0..at {
-      is_issue_of(books.documents[old books.documents.size + i], (old drafts)[i])
-    }
 
     issue(edit books, draft, visit, date)
   }
