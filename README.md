@@ -95,6 +95,9 @@ fn rebill_json(records_json: [u8], ledger_json: [u8]) -> Text {
 a fourth argument names one company.
 
 ## Limits
+- A lump sum under a container's next visit may be for the earlier one too, so it can hold back
+  `rebill --visit` for that one until it's been replaced. Two visits that have each other's days
+  need a full rebill.
 - An invoice that has both its visit and its container wrong is billed again. So is a move that was
   invoiced under another visit before it was made.
 - An `as_of` that's wrong but not in the future is believed, as is any `as_of` by the library.
@@ -129,7 +132,7 @@ which holds over a cutoff make a container late. Which of two rulings or moves o
 is only tested too, and so is that a statement is refused only when it has to be.
 
 ### Rebilling
-Proved of a rebill, from any ledger:
+Proved of a full rebill, from any ledger:
 - For each visit that isn't held back, each company's invoices less its credit notes are exactly its
   days and moves on the statement, line for line. No other visit gets a document, and nor does one
   whose documents were right already.
@@ -144,11 +147,21 @@ Proved of a rebill, from any ledger:
 - The command changes a file only for a rebill that isn't a dry run. The ledger that it hands over
   to be saved has no new document dated more than a day after today in UTC, by the machine's clock.
 
+That last point covers a run for one visit too. Also proved of such a run:
+- It only adds documents, each for that visit and dated `as_of`, and it reports no other visit. It
+  fails, with the ledger unchanged, just when the id isn't in the records.
+- If the visit is held back, it gets no document. Otherwise each company's invoices less its credit
+  notes are exactly its days and moves on the statement. If they were right already, it gets none.
+- It invoices no day of the stay that's standing, as a day of that container, under any other visit.
+
 These are only tested, by examples and on generated histories with earlier invoices, revised records
 and mixed-up ids:
 - A move that stands under another visit isn't billed again.
 - An invoice for the wrong container is replaced, and lines that are still right are left alone.
 - A second rebill issues nothing.
+- A run for one visit issues what a full rebill would for it, unless that might bill again what
+  stands under another visit. It doesn't bill again a move or a lump sum that stands there.
+- A full rebill after that run leaves each company owing what a full rebill alone would have.
 - Two ways of writing a container's number are taken for the same container. The proofs above take
   that comparison as given.
 
@@ -174,4 +187,5 @@ tested too, by examples.
 
 ## Speed
 A run holds the whole ledger in memory. Rebilling 50,000 containers takes about a second and 600 MB.
+Rebilling one of them takes nearly as long, since the others are still checked.
 Their accounts, with 100,000 payments, take up to a second and a half and 700 MB.
