@@ -109,10 +109,14 @@ a fourth argument names one company.
 ## What's proved, and what's only tested
 The proofs cover the calls that return. None says that the program can't panic or run out of memory.
 
+Except where they name the command, they're about the answers that the library works out. Reading
+the files, acting on `--visit` and `--company`, printing and saving are only tested. Saving is
+tested under crashes, power cuts and two runs at once.
+
 ### Statements
 Proved of every statement that's made:
-- It has each day from gate-in until the container left, once, and each is free, waived or charged
-  to one party. It has each of the visit's moves once, at the tariff's price.
+- It has each day of the stay once, and each is free, waived or charged to one party. It has each of
+  the visit's moves once, at the tariff's price.
 - Its tariff is the one that was in force at gate-in. A day's rate depends only on how far into the
   stay it is, and never falls.
 - The shipper pays for the planned days that aren't free, and the precedence table decides the extra
@@ -132,43 +136,49 @@ which holds over a cutoff make a container late. Which of two rulings or moves o
 is only tested too, and so is that a statement is refused only when it has to be.
 
 ### Rebilling
-Proved of a full rebill, from any ledger:
-- For each visit that isn't held back, each company's invoices less its credit notes are exactly its
-  days and moves on the statement, line for line. No other visit gets a document, and nor does one
-  whose documents were right already.
-- A rebilled visit shares no day of its container with another visit in the records. No visit that's
-  held back or missing has a line standing for one of those days, or a lump sum for that container
-  that was invoiced on or after the rebilled visit's booking or gate-in.
-- A visit is held back only if its statement is refused, it has a document dated after `as_of`, or a
-  line that may be its own stands under a visit that's held back or missing. The one other reason is
-  that a party owes more for it than fits in 63 bits of cents.
-- It only adds documents to the ledger, each dated `as_of`, and no two have the same number. A
-  document's total is the sum of its lines, less their relief.
+Proved of both a full rebill and a run for one visit, from any ledger:
+- Once a visit is rebilled, each company's invoices less its credit notes are exactly its days and
+  moves on the statement, line for line.
+- A visit gets no document if it's held back, isn't in the records, or was billed correctly already.
+- A run only adds documents to the ledger, each dated `as_of`. A document's total is the sum of its
+  lines, less their relief.
 - The command changes a file only for a rebill that isn't a dry run. The ledger that it hands over
   to be saved has no new document dated more than a day after today in UTC, by the machine's clock.
 
-That last point covers a run for one visit too. Also proved of such a run:
-- It only adds documents, each for that visit and dated `as_of`, and it reports no other visit. It
-  fails, with the ledger unchanged, just when the id isn't in the records.
-- If the visit is held back, it gets no document. Otherwise each company's invoices less its credit
-  notes are exactly its days and moves on the statement. If they were right already, it gets none.
-- It invoices no day of the stay that's standing, as a day of that container, under any other visit.
+Proved of a full rebill:
+- A visit isn't rebilled while one of its days is still invoiced under a visit that's held back or
+  missing from the records. The same goes for a lump sum for its container, unless that was invoiced
+  before both its booking and its gate-in.
+- A visit is held back only for one of these reasons:
+  - its statement is refused
+  - it has a document dated after `as_of`
+  - something that may be its own is still invoiced under a visit that's held back or missing
+  - a party owes more for it than fits in 63 bits of cents
+
+Proved of a run for one visit:
+- It issues no document for any other visit, and reports no other.
+- It fails, with the ledger unchanged, just when the id isn't in the records.
+- It invoices no day that's still invoiced, for that container, under another visit.
+
+These are checked on every run, which stops if one is broken:
+- No two documents have the same number.
+- A credit note cancels only lines that are invoiced and not yet credited.
+- The records agree with each other, so that no two visits share a day of one container.
 
 These are only tested, by examples and on generated histories with earlier invoices, revised records
 and mixed-up ids:
-- A move that stands under another visit isn't billed again.
+- A move that's invoiced under another visit isn't billed again. Nor is a lump sum, by a run for one
+  visit.
 - An invoice for the wrong container is replaced, and lines that are still right are left alone.
 - A second rebill issues nothing.
-- A run for one visit issues what a full rebill would for it, unless that might bill again what
-  stands under another visit. It doesn't bill again a move or a lump sum that stands there.
+- A run for one visit issues what a full rebill would for it. It holds the visit back only if a full
+  rebill would, or if it might bill again what's invoiced under another visit.
 - A full rebill after that run leaves each company owing what a full rebill alone would have.
 - Two ways of writing a container's number are taken for the same container. The proofs above take
   that comparison as given.
 
-Reading, printing, the serial numbers on documents and just which runs are refused for their `as_of`
-are only tested too, and so is saving, under crashes, power cuts and two runs at once. Each run
-checks that the records agree with each other, and that each credit note cancels lines that are
-standing.
+The serial numbers on documents, and just which runs are refused for their `as_of`, are only tested
+too.
 
 ### Accounts
 Proved of the accounts that are returned:
@@ -178,12 +188,14 @@ Proved of the accounts that are returned:
 - An account has only its own payer's entries, so no other account's money settles its debts.
 - The terminal has no account. Every other payer whose balance isn't zero has one, unless another
   company was asked for.
-- Neither adding an entry nor ending a day raises what's open on an earlier entry. That a later
-  `as_of` therefore never shows more open on it is only tested, on generated histories.
+
+What's settled stays settled. It's proved that no single step of settling raises what's open on an
+earlier entry. That a later `as_of` never shows more open on it is only tested, on generated
+histories.
 
 Which debt each cent settles is only tested, by examples and against a slow model. The order of
-entries and accounts, due dates, statuses, printing and just which payments are refused are only
-tested too, by examples.
+entries and accounts, due dates, statuses and just which payments are refused are only tested too,
+by examples.
 
 ## Speed
 A run holds the whole ledger in memory. Rebilling 50,000 containers takes about a second and 600 MB.
