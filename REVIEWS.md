@@ -52,3 +52,71 @@ Worst first. Each was seen, with the tariff of examples/records.json. Dates are 
    with both the visit and the container mistyped, and a move invoiced under another id before it
    was made. An invoice under a mistyped id goes `overdue` while the real visit is held back. A
    document dated years ahead blocks `--visit` too.
+
+## 2027-01-07, a second look: statements, input and saving
+**One bug found.** Below it are three more cases for the owner. All use the tariff of
+examples/records.json and the default precedence table, and dates are in March 2024.
+
+### Bug: a container counts as ready at a cutoff that came after it had left the yard
+**Input.** examples/records.json with `as_of` 2024-03-31 and these three fields, and the ledger `[]`:
+
+```json
+"sailings": [{"id": "A", "cutoff": "2024-03-08", "departs": "2024-03-10", "changes": [
+  {"id": "late", "announced": "2024-03-09", "cutoff": "2024-03-18", "departs": "2024-03-20"}]}],
+"visits": [{"id": "V1", "container": "MSKU1234565", "container_type": "40ft",
+  "shipper": "Acme Tea", "line": "Blue Line", "sailing": "A", "booked": "2024-03-01",
+  "gate_in": "2024-03-06", "ready": "2024-03-17", "left": "2024-03-14",
+  "holds": [{"id": "H", "placed": "2024-03-07", "released": "2024-03-14"}]}],
+"rulings": [{"delay": "late", "date": "2024-03-20", "cause": "line"},
+  {"delay": "H", "date": "2024-03-20", "cause": "shipper"}]
+```
+
+Customs holds the container for its shipper's fault, and the shipper takes it back on the 14th. Its
+papers are only complete three days after that.
+
+**The right answer** is 90.00 for Acme Tea, and nothing for Blue Line. NOTES.md's rule 3 has a
+container ready if, at the cutoff, "it was in the yard with its papers complete", and under no hold
+of its shipper's. On the 8th this one was held and had no papers, and on the 18th it wasn't in the
+yard. So it was never ready, and the table gives the 11th to the 14th to the shipper's hold.
+
+**What the program did.** `rebill` invoices Acme Tea 20.00 and Blue Line 70.00, and exits 0. Without
+`ready`, it gives the right answer.
+
+It also undoes a bill that was right. Make `ready` the 6th, and let `late` keep the cutoff of the 8th
+and depart on the 17th. The shipper is rightly billed 90.00. Then add a change that's announced on
+the 16th, two days after the container left, with the cutoff on the 18th and the departure on the
+20th. The next `rebill` credits the shipper 70.00 and invoices the line for it.
+
+### What was tried
+- 90,000 random visits on shared ships, against a separate model of statements, with rolls to no
+  ship, appeals, moves and shuffled precedence tables, over leap days and year ends. The two agreed
+  on every payer, rate and relief, and on which visits are held back, but for 245 visits that had
+  left before a cutoff, as above.
+- Ways of writing amounts, dates and names in JSON, repeated and misspelled fields, a byte-order
+  mark, UTF-16 and deep nesting. Options in any position, mistyped options and swapped files.
+- 240 rebills that were sent one of four signals at a random moment, a file size limit, and closed
+  or full output streams. The ledger was always the old one or the new one. Saving keeps its
+  permissions.
+- The library, with one ledger kept in memory through 200 appeals, against one that's reloaded.
+- 50,000 shippers, 2,000 tiers, and 5,000 stays of one container, each in under 3 s. The slowest was
+  200 containers that were invoiced daily for three years and then all ruled again. Commands on
+  that ledger took 6 to 12 s. Invoiced weekly, they took just over a second.
+
+### For the owner to decide
+Worst first. In the first two, the container is in the yard and ready on the 6th, for a ship with
+its cutoff on the 8th that's due to leave on the 10th.
+
+1. **A line that announces its delay late doesn't pay for it.** The ship doesn't come, and on the
+   15th the shipper moves its container to one that leaves on the 17th. That roll is ruled the
+   shipper's. The first ship is put back to the 25th, which is ruled the line's. If that's announced
+   on the 15th, the shipper pays 20.00 and the line 190.00. If it's announced on the 16th, the
+   shipper pays all 210.00, even for the days that it waited for that ship. This follows NOTES.md,
+   where a change only counts "until the day of the next roll is over", but it goes against rule 3.
+2. **After a roll with no new ship, its cause pays for whichever ship is chosen.** The line rolls
+   the container on the 10th, with no `to`. On the 11th the shipper passes over a ship on the 12th
+   for one on the 30th, and that roll is ruled the shipper's. The line pays 710.00, and the ruling
+   has no effect. Had the first roll named the ship on the 12th, the line would pay 30.00. A test
+   expects this, but neither README.md nor NOTES.md says it.
+3. **A credit given by hand can't be kept.** A credit note for 30.00 of a 130.00 lump sum gets the
+   whole ledger refused. One for a whole line that's right, such as a move that's let off as a
+   favor, is accepted, and the next rebill invoices that move again with exit 0.
