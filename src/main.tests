@@ -988,3 +988,51 @@ test "runs for two visits at once keep each other's documents and numbers" with 
     )
   )
 }
+
+// Adds Zed Rice's visit V2, which is like V1 but for its rolls and holds.
+fn add_second_visit(edit given: Records, take rolls: List<Roll>, take holds: List<Hold> = []) {
+  given.visits.push(Visit {
+    ..given.visits[0],
+    id: "V2",
+    container: "TGHU7654321",
+    shipper: "Zed Rice",
+    rolls,
+    holds,
+  })
+}
+
+test "a line pays for the wait for its overdue ship, though it announces the delay after the roll"
+    with scenarios {
+  var given = ready_on_the_6th()
+  given.sailings[0].changes = [
+    SailingChange { ..change("late", each(15, 16, 31), 25), cutoff: march(8) },
+  ]
+  given.visits[0].left = march(17)
+  given.visits[0].rolls = [Roll { id: "R1", date: march(15), to: "B" }]
+
+  // This one was moved before the ship was overdue.
+  add_second_visit(edit given, [Roll { id: "R2", date: march(10), to: "B" }])
+  given.rulings = [ruling("late", :line), ruling("R1", :shipper), ruling("R2", :shipper)]
+  second = """
+    V2: TGHU7654321, shipped by Zed Rice with Blue Line
+    date        item    payer    price  relief  delay
+    2024-03-06  day 1   free      0.00
+    2024-03-07  day 2   free      0.00
+    2024-03-08  day 3   free      0.00
+    2024-03-09  day 4   shipper  10.00
+    2024-03-10  day 5   shipper  10.00
+    2024-03-11  day 6   shipper  10.00          R2
+    2024-03-12  day 7   shipper  20.00          R2
+    2024-03-13  day 8   shipper  20.00          R2
+    2024-03-14  day 9   shipper  20.00          R2
+    2024-03-15  day 10  shipper  40.00          R2
+    2024-03-16  day 11  shipper  40.00          R2
+    2024-03-17  day 12  shipper  40.00          R2
+
+    """
+  with_tool(() => {
+    write_records("records", given)
+    expect run_command("statement records")
+      == CommandResult { stdout: "{statement_through_late_ship}\n{second}" }
+  })
+}
