@@ -1,16 +1,27 @@
 import json
 import ./blame { Cause }
 import ./money { Money }
-import ./records { Hold, Move, Name, Records, Roll, Ruling, Sailing }
+import ./records { Hold, Move, Name, Records, Roll, Ruling, Sailing, SailingChange }
 import ./samples { change, march, on_schedule, ruling }
 import ./storage { Outcome }
-import ./stories { Few, ShipCause, Story }
+import ./stories { Few, Fortnight, ShipCause, Story }
 import ./tariff { Tariff }
 
 fn statement_of(given: Records, at: Int = 0) -> Statement {
   checked = Yard(given)
   Statement(checked, checked.records.visits[at])
 }
+
+type Decision = billed(Statement) | held_back(Undecided)
+
+fn decision(given: Records, at: Int) -> Decision {
+  checked = Yard(given)
+  account = Statement(checked, checked.records.visits[at]) catch why { return :held_back(why) }
+  :billed(account)
+}
+
+// The opposite of `march`.
+fn day_of(date: Date) -> Int { date.day_number() - march(0).day_number() }
 
 test "a visit isn't billed on a guess" {
   var given = on_schedule()
@@ -55,6 +66,55 @@ test "however late the ship is, a shipper that met the cutoff pays the same" {
   gate_in = each(2, 5, 8)
   expect shipper_total(late_ship_then_own_roll(each(1..20), gate_in))
     == shipper_total(late_ship_then_own_roll(0, gate_in))
+}
+
+// For each announcement: the days since the one before, and how much further the ship slips.
+type Slips = List<(Fortnight, Few)> where it.size <= 3
+
+test "however late that's announced, and in however many steps, the shipper pays the same" (
+  slips: Slips,
+) {
+  var changes = List<SailingChange>(), announced = 5, departs = 10
+  for at, (silence, days) in slips {
+    announced += silence
+    departs += days + 1
+    changes.push(change(if at == 0 { "late" } else { "later {at}" }, announced, departs))
+  }
+
+  if changes.is_empty() { return }
+
+  var given = late_ship_then_own_roll(departs - 10, 5)
+  given.rulings.append(changes[1..].map(later => ruling(later.id, :line)))
+  given.sailings[0].changes = changes
+  expect shipper_total(given) == shipper_total(late_ship_then_own_roll(0, 5))
+}
+
+// It compares two bills. The ship is one that the container never went back to.
+test "nobody gains by keeping quiet about an overdue ship until a container is off it" (
+  story: Story,
+  silence: Fortnight,
+  days_late: Fortnight,
+  cause: ShipCause,
+) {
+  given = Records { ..story.records(), as_of: march(80) }
+  for at, visit in given.visits {
+    ships: List<Name?> = [visit.sailing] + visit.rolls.map(roll => roll.to)
+    for leg, roll in visit.rolls {
+      ship = given.sailings.find_where(sailing => sailing.id == ships[leg]) else continue
+      latest = given.sailings[ship].changes.sorted_by(each => each.announced).last()
+      was_due = latest?.departs else given.sailings[ship].departs
+      is_overdue = was_due < roll.date and (latest?.announced else roll.date) <= roll.date
+      if not is_overdue or ships[leg + 1..].has(ships[leg]) { continue }
+
+      (rolled, departs) = (day_of(roll.date), day_of(was_due) + days_late)
+      var prompt = copy given
+      prompt.rulings.push(ruling("slip", cause))
+      var tardy = copy prompt
+      prompt.sailings[ship].changes.push(change("slip", rolled, departs))
+      tardy.sailings[ship].changes.push(change("slip", rolled + 1 + silence, departs))
+      expect decision(tardy, at) == decision(prompt, at)
+    }
+  }
 }
 
 // Who pays for each day, from the 8th on.
@@ -187,7 +247,7 @@ test "a ready shipper pays no more if its ship slips, whatever happened before" 
     if not notices(given, visit).any(notice => notice.was_ready) { continue }
 
     on_time = shipper_total(given, at) catch _ { continue }
-    day = left.day_number() - march(0).day_number()
+    day = day_of(left)
     var slipped = Records { ..given, as_of: march(80) }
     slipped.sailings[sailing_at].changes.push(change("slip", day, day + days_late))
     slipped.rulings.push(ruling("slip", cause))
@@ -337,13 +397,17 @@ fn notices(given: Records, visit: Visit) -> List<Notice> {
       continue
     }
 
-    var due = sailing.departs, cutoff = sailing.cutoff, later = List<records.SailingChange>()
-    for each_change in sailing.changes.sorted_by(c => c.announced) {
+    var due = sailing.departs, cutoff = sailing.cutoff, later = List<SailingChange>()
+    in_order = sailing.changes.sorted_by(c => c.announced)
+    for number, each_change in in_order {
+      replaced = if number == 0 { sailing.departs } else { in_order[number - 1].departs }
       if each_change.announced < booking.date {
         due = each_change.departs
         cutoff = each_change.cutoff
       } else if bookings[at + 1..].all(next => each_change.announced <= next.date) {
         later.push(each_change)
+      } else if replaced < bookings[at + 1].date {
+        later.push(SailingChange { ..each_change, announced: bookings[at + 1].date })
       }
     }
 
