@@ -10,9 +10,9 @@
 ## Rules that must always hold
 1. Each day in the yard is free, waived or charged to exactly one party.
 2. A change of payer never restarts the rising rate scale.
-3. A shipper whose container was ready on time pays nothing extra for a ship's delay. It was ready
-   if, at the cutoff, it was in the yard with its papers complete, and under no hold that's ruled
-   its shipper's.
+3. A shipper whose container was ready on time pays nothing extra for a ship's delay. That goes for
+   an overdue ship's delay however late it's announced. The container was ready if, at the cutoff,
+   it was in the yard with its papers complete, and under no hold that's ruled its shipper's.
 4. Nobody pays for an extra day or move that they didn't cause.
 5. Nobody is charged twice. After a rebill, each party's invoices less its credit notes are exactly
    what it owes, and rebilling again issues nothing.
@@ -51,6 +51,10 @@ Delays
   announced on either day, or later, is a delay of its own, until the day of the next roll is over.
 - If that departure had passed, the planned days or the roll last through the day of the booking or
   roll. So a sailing change only takes days after the container was put on that ship.
+- A change that's announced after the container was rolled off that ship counts too, if the
+  departure that it replaces was before the day of that roll. It counts just as though announced on
+  that day. If the container had been put back on that ship by the time of the real announcement,
+  it's also a delay of its own there.
 - If a ship makes up time, or the container is moved to an earlier one, the delays so far are
   shortened, and then the planned days. Days through the date of that change or roll stay as they
   were, even if it names a departure that had passed.

@@ -59,7 +59,7 @@ fn Notice.new(id: Name, date: Date, departs: Date?, was_ready: Bool) -> Notice {
 }
 
 // A sailing as one container saw it: its dates when the container was put on it, and the changes
-// from then until the container was taken off.
+// since then that count for the container.
 data Leg { cutoff: Date, departs: Date, changes: List<SailingChange> }
 
 fn leg_of(sailing: Sailing, from: Date, until: Date) -> Leg {
@@ -69,8 +69,24 @@ fn leg_of(sailing: Sailing, from: Date, until: Date) -> Leg {
     cutoff: known?.cutoff else sailing.cutoff,
     // If the ship was overdue, the days until the container was put on it aren't the ship's doing.
     departs: max(known?.departs else sailing.departs, from),
-    changes: changes.filter(change => from <= change.announced <= until),
+    changes: changes.filter(change => from <= change.announced <= until)
+      + belated(changes, sailing.departs, until),
   }
+}
+
+// The changes after a roll that replace a departure which was overdue by then. Each is dated the
+// day of the roll, so that a line gains nothing by keeping quiet. `changes` has to be in order.
+fn belated(changes: [SailingChange], scheduled: Date, rolled: Date) -> List<SailingChange> {
+  var found = List<SailingChange>(), replaced = scheduled
+  for change in changes {
+    if replaced < rolled < change.announced {
+      found.push(SailingChange { ..change, announced: rolled })
+    }
+
+    replaced = change.departs
+  }
+
+  found
 }
 
 fn Leg.notices(self, was_ready: Bool) -> List<Notice> {

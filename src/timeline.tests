@@ -48,13 +48,46 @@ test "a ship that makes up time gives the days back, in whatever order its chang
   expect delays_in(given) == "first 11-15*, third 16-18*"
 }
 
-test "a change isn't a delay if it was known beforehand, or came after the container was rolled" {
+test "a change isn't a delay if it was known beforehand, or came after a roll off a punctual ship" {
   var given = leaving_on(19)
   given.visits[0].booked = march(2)
   given.sailings[0].changes = [change("before booking", 1, 12), change("after roll", 10, 25)]
   given.sailings[1].changes = [change("before roll", 8, 19)]
   given.visits[0].rolls = [roll("R", 9, "B")]
   expect delays_in(given) == "R 13-19*"
+}
+
+test "a change after the roll counts if the departure that it replaces was before the roll" {
+  (first_departs, expected) =
+    each((14, "first 11-14*, second 15-20*, R 21-24*"), (15, "first 11-15*, R 16-24*"))
+  var given = leaving_on(24)
+  given.sailings[0].changes = [
+    change("third", 27, 28),
+    change("second", each(16, 26), 20),
+    change("first", each(9, 15), first_departs),
+  ]
+  given.visits[0].rolls = [roll("R", 15, "C")]
+  expect delays_in(given) == expected
+}
+
+test "that change needs a ruling, and its cutoff counts" {
+  var given = leaving_on(24)
+  given.sailings[0].changes = [change("late", 16, 20)]
+  given.visits[0].ready = march(12)
+  given.visits[0].rolls = [roll("R", 15, "C")]
+  given.rulings = [ruling("R", :shipper)]
+  expect delays_in(given) fails Unruled { delay: "late" }
+
+  given.rulings.push(ruling("late", :line))
+  expect delays_in(given) == "late 11-20*, R 21-24"
+}
+
+test "a shipper that goes back to the overdue ship doesn't pay for a delay that it wasn't told of" {
+  var given = leaving_on(25)
+  given.sailings[0].changes = [change("late", 20, 25)]
+  given.visits[0].rolls = [roll("R", 15, "B"), roll("back", 17, "A")]
+  given.rulings = [ruling("late", :line), ruling("R", :shipper), ruling("back", :shipper)]
+  expect delays_in(given) == "late 11-17*, late 18-25*"
 }
 
 test "a roll with no new sailing lasts until the container is given one" {
