@@ -320,38 +320,40 @@ test "after an inspection over the cutoff, a shipper's hold takes no day of the 
   })
 }
 
+// The line has the week from the 11th, and the shipper the week after that.
+const invoices_with_relief = """
+  Invoice INV-000001 of 2024-03-31
+  To Acme Tea (shipper), for MSKU1234565 (V1)
+  storage 2024-03-09            10.00
+  storage 2024-03-10            10.00
+  storage 2024-03-18            40.00
+    relief for a ship's delay  -30.00
+  storage 2024-03-19            40.00
+    relief for a ship's delay  -20.00
+  storage 2024-03-20            40.00
+    relief for a ship's delay  -20.00
+  storage 2024-03-21            40.00
+    relief for a ship's delay  -20.00
+  storage 2024-03-22            40.00
+  storage 2024-03-23            40.00
+  storage 2024-03-24            40.00
+  total due                    210.00
+
+  Invoice INV-000002 of 2024-03-31
+  To Blue Line (line), for MSKU1234565 (V1)
+  storage 2024-03-11   10.00
+  storage 2024-03-12   20.00
+  storage 2024-03-13   20.00
+  storage 2024-03-14   20.00
+  storage 2024-03-15   40.00
+  storage 2024-03-16   40.00
+  storage 2024-03-17   40.00
+  total due           190.00
+
+  """
+
 test "a hold with no ruling costs no relief, until a rebill after it's ruled the shipper's"
     with scenarios {
-  with_relief = """
-    Invoice INV-000001 of 2024-03-31
-    To Acme Tea (shipper), for MSKU1234565 (V1)
-    storage 2024-03-09            10.00
-    storage 2024-03-10            10.00
-    storage 2024-03-18            40.00
-      relief for a ship's delay  -30.00
-    storage 2024-03-19            40.00
-      relief for a ship's delay  -20.00
-    storage 2024-03-20            40.00
-      relief for a ship's delay  -20.00
-    storage 2024-03-21            40.00
-      relief for a ship's delay  -20.00
-    storage 2024-03-22            40.00
-    storage 2024-03-23            40.00
-    storage 2024-03-24            40.00
-    total due                    210.00
-
-    Invoice INV-000002 of 2024-03-31
-    To Blue Line (line), for MSKU1234565 (V1)
-    storage 2024-03-11   10.00
-    storage 2024-03-12   20.00
-    storage 2024-03-13   20.00
-    storage 2024-03-14   20.00
-    storage 2024-03-15   40.00
-    storage 2024-03-16   40.00
-    storage 2024-03-17   40.00
-    total due           190.00
-
-    """
   corrections = """
     Credit note CN-000001 of 2024-04-02, against INV-000001
     To Acme Tea (shipper), for MSKU1234565 (V1)
@@ -380,7 +382,7 @@ test "a hold with no ruling costs no relief, until a rebill after it's ruled the
     write_file("ledger", "[]")
     write_records("unruled", held_then_own_roll())
     write_records("ruled", ruled)
-    expect run_command("rebill unruled ledger") == CommandResult { stdout: with_relief }
+    expect run_command("rebill unruled ledger") == CommandResult { stdout: invoices_with_relief }
     expect run_command("rebill ruled ledger") == CommandResult { stdout: corrections }
   })
 }
@@ -1034,5 +1036,74 @@ test "a line pays for the wait for its overdue ship, though it announces the del
     write_records("records", given)
     expect run_command("statement records")
       == CommandResult { stdout: "{statement_through_late_ship}\n{second}" }
+  })
+}
+
+// The line rolls each container with no ship, and the next day each is put on the ship of the 24th.
+// For V1, that's ruled the shipper's choice.
+fn rolled_with_no_ship() -> Records {
+  var given = ready_on_the_6th()
+  given.visits[0].left = march(24)
+  given.visits[0].rolls = [
+    Roll { id: "R1", date: march(10) },
+    Roll { id: "R2", date: march(11), to: "C" },
+  ]
+  add_second_visit(edit given, [
+    Roll { id: "R3", date: march(10) },
+    Roll { id: "R4", date: march(11), to: "C" },
+  ])
+
+  given.rulings = [
+    ruling("R1", :line),
+    ruling("R2", :shipper),
+    ruling("R3", :line),
+    ruling("R4", :line),
+  ]
+  given
+}
+
+test "a visit is held back until the records have the ship that its shipper passed over"
+    with scenarios {
+  other_visit = """
+    Invoice INV-000001 of 2024-03-31
+    To Zed Rice (shipper), for TGHU7654321 (V2)
+    storage 2024-03-09  10.00
+    storage 2024-03-10  10.00
+    total due           20.00
+
+    Invoice INV-000002 of 2024-03-31
+    To Blue Line (line), for TGHU7654321 (V2)
+    storage 2024-03-11   10.00
+    storage 2024-03-12   20.00
+    storage 2024-03-13   20.00
+    storage 2024-03-14   20.00
+    storage 2024-03-15   40.00
+    storage 2024-03-16   40.00
+    storage 2024-03-17   40.00
+    storage 2024-03-18   40.00
+    storage 2024-03-19   40.00
+    storage 2024-03-20   40.00
+    storage 2024-03-21   40.00
+    storage 2024-03-22   40.00
+    storage 2024-03-23   40.00
+    storage 2024-03-24   40.00
+    total due           470.00
+
+    """
+  released =
+    invoices_with_relief.replace("INV-000001", "INV-000003").replace("INV-000002", "INV-000004")
+  stderr = "rolled: V1 is held back: R1 left it with no ship, and R2 is blamed on another party."
+    + " Add a roll to the ship that was offered, or give both one cause\n"
+  var offered = rolled_with_no_ship()
+  offered.visits[0].rolls.insert(1, Roll { id: "offer", date: march(11), to: "B" })
+  with_tool(() => {
+    write_file("ledger", "[]")
+    write_records("records", rolled_with_no_ship())
+    write_records("offered", offered)
+    expect run_command("rebill records ledger")
+      == CommandResult { exit_code: 1, stdout: other_visit, stderr }
+    expect run_command("rebill records ledger --visit V1") == CommandResult { exit_code: 1, stderr }
+    expect run_command("statement records --visit V1") == CommandResult { exit_code: 1, stderr }
+    expect run_command("rebill offered ledger") == CommandResult { stdout: released }
   })
 }
