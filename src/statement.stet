@@ -14,6 +14,7 @@ pub type Undecided =
   | unruled(delay: Text)
   | unexplained(Date)
   | foreign_delay(move: Text, delay: Text)
+  | unknown_offer(first_roll: Text, later_roll: Text)
 
 pub Undecided is Shown {
   fn text(self) -> Text {
@@ -21,6 +22,9 @@ pub Undecided is Shown {
       :unruled(delay) => "there's no ruling on {delay}"
       :unexplained(date) => "no delay explains why it was still in the yard on {date}"
       :foreign_delay(move, delay) => "the move {move} names {delay}, which isn't one of its delays"
+      :unknown_offer(first, later) =>
+        "{first} left it with no ship, and {later} is blamed on another party."
+          + " Add a roll to the ship that was offered, or give both one cause"
     }
   }
 }

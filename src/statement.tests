@@ -1,10 +1,10 @@
 import json
-import ./blame { Cause }
+import ./blame { Cause, Party }
 import ./money { Money }
 import ./records { Hold, Move, Name, Records, Roll, Ruling, Sailing, SailingChange }
 import ./samples { change, march, on_schedule, ruling }
 import ./storage { Outcome }
-import ./stories { Few, Fortnight, ShipCause, Story }
+import ./stories { Few, Fortnight, Ship, ShipCause, Story }
 import ./tariff { Tariff }
 
 fn statement_of(given: Records, at: Int = 0) -> Statement {
@@ -349,6 +349,51 @@ test "a sailing change only takes days after the container was put on that ship"
   }
 }
 
+// The container is left behind, and perhaps again, until it's put on a ship and leaves with that.
+data Stranding { rolled: Fortnight, again: Few?, gap: Few, chosen: Ship, gate_in: Few }
+
+fn Stranding.records(self, first: Cause, later: Cause) -> Records {
+  var given = on_schedule(), today = 3 + @rolled
+  given.rulings = [ruling("first", first), ruling("later", later)]
+  var rolls: List<Roll> = [Roll { id: "first", date: march(today) }]
+  if @again is some(days) {
+    today += days
+    rolls.push(Roll { id: "again", date: march(today) })
+  }
+
+  today += @gap
+  rolls.push(Roll { id: "later", date: march(today), to: @chosen.id() })
+  left = march(max(today, @chosen.scheduled()))
+  given.visits[0] = Visit { ..given.visits[0], gate_in: march(3 + @gate_in), left, rolls }
+  given
+}
+
+// This is rule 4 from the side of whoever left a container with no ship. The test knows which ship
+// was offered, and the records don't.
+test "a roll with no ship is billed for no day that another party's choice of ship added" (
+  stranding: Stranding,
+  offered: Ship,
+  first: Cause,
+  chooser: Party,
+) {
+  later = Cause.from_name(chooser.name) else panic("each party is a cause")
+  given = stranding.records(first, later)
+  if first == later {
+    expect statement_of(given) succeeds
+    return
+  }
+
+  var told = copy given
+  edit rolls = told.visits[0].rolls
+  offer = Roll { ..rolls[rolls.size - 1], id: "offer", to: offered.id() }
+  rolls.insert(rolls.size - 1, offer)
+  truth = statement_of(told)
+  match decision(given, 0) {
+    :held_back(why) => expect why == :unknown_offer("first", "later")
+    :billed(account) => expect account == truth
+  }
+}
+
 // A container is put on a ship by its booking and by each roll, which can't come after it has gone.
 test "a ship that a container is given after it left changes nobody's bill" (
   story: Story,
@@ -438,10 +483,9 @@ fn ruled(given: Records, id: Str) -> Cause {
     else panic("a story rules on every delay")
 }
 
-// Who caused the container to be there that day, and whether it was ready and waiting for a ship.
-fn model_cause(given: Records, visit: Visit, date: Date) -> (Cause, Bool) {
-  // The day is extra if the container was ever due to leave before it. The notice that's blamed is
-  // the one after which it never was again.
+// The day is extra if the container was ever due to leave before it. The notice that's blamed is
+// the one after which it never was again.
+fn model_blame(given: Records, visit: Visit, date: Date) -> (Bool, Notice?) {
   var is_extra = false, blamed: Notice? = none
   for at, notice in notices(given, visit) {
     if (notice.due else date) >= date {
@@ -452,6 +496,32 @@ fn model_cause(given: Records, visit: Visit, date: Date) -> (Cause, Bool) {
     }
   }
 
+  (is_extra, blamed)
+}
+
+// The two rolls that hold the visit back, if the records need the ship that was offered.
+fn model_unknown_offer(given: Records, visit: Visit) -> (Name, Name)? {
+  for at, first in visit.rolls {
+    for next in at + 1..visit.rolls.size {
+      later = visit.rolls[next]
+      is_in_doubt = visit.rolls[at..next].all(roll => roll.to is none)
+        and ruled(given, later.id) != :nobody
+        and ruled(given, later.id) != ruled(given, first.id)
+        and visit.gate_in.through(visit.left else given.as_of).any(date => {
+          (is_extra, blamed) = model_blame(given, visit, date)
+          date > later.date and is_extra and blamed?.id == first.id
+        })
+
+      if is_in_doubt { return (first.id, later.id) }
+    }
+  }
+
+  none
+}
+
+// Who caused the container to be there that day, and whether it was ready and waiting for a ship.
+fn model_cause(given: Records, visit: Visit, date: Date) -> (Cause, Bool) {
+  (is_extra, blamed) = model_blame(given, visit, date)
   if not is_extra { return (:shipper, false) }
 
   var causes = visit.holds
@@ -542,18 +612,36 @@ fn model(given: Records, visit: Visit) -> List<(Date, Outcome, Money, Money)> {
   rows
 }
 
+fn check_against_model(given: Records, at: Int) {
+  visit = given.visits[at]
+  expected = model(given, visit) catch e {
+    expect statement_of(given, at) fails Undecided.unexplained(e.date)
+    return
+  }
+
+  if model_unknown_offer(given, visit) is some((first, later)) {
+    expect statement_of(given, at) fails Undecided.unknown_offer(first, later)
+    return
+  }
+
+  actual = statement_of(given, at)
+  days: List<(Date, Outcome, Money, Money)> =
+    actual.days.map(day => (day.date, day.outcome, Money(day.rate), Money(day.relief)))
+  moves = actual.moves.map(m => (m.move.date, m.outcome, Money(m.price), Money.units(0)))
+  expect days + moves == expected
+}
+
 test "each container's statement agrees with the model" (story: Story) {
   given = story.records()
-  for at, visit in given.visits {
-    expected = model(given, visit) catch e {
-      expect statement_of(given, at) fails Undecided.unexplained(e.date)
-      continue
-    }
+  for at in 0..given.visits.size { check_against_model(given, at) }
+}
 
-    actual = statement_of(given, at)
-    days: List<(Date, Outcome, Money, Money)> =
-      actual.days.map(day => (day.date, day.outcome, Money(day.rate), Money(day.relief)))
-    moves = actual.moves.map(m => (m.move.date, m.outcome, Money(m.price), Money.units(0)))
-    expect days + moves == expected
-  }
+// Stories seldom have several rolls in a row.
+test "so does that of a container that was left with no ship" (
+  stranding: Stranding,
+  causes: (Cause, Cause, Cause),
+) {
+  var given = stranding.records(causes.0, causes.1)
+  if stranding.again is not none { given.rulings.push(ruling("again", causes.2)) }
+  check_against_model(given, 0)
 }
