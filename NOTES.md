@@ -91,6 +91,11 @@ Documents
 - A visit that's in the ledger and not in the records is left alone, and doesn't stop the run.
 - A visit is held back if a delay that needs a ruling has none, or no delay explains an extra day.
   It's reported, its invoices stand, and the others are billed.
+- A visit is held back if one roll leaves it with no ship, a later roll made while it still has none
+  is blamed on a party that didn't cause the first, and the first has an extra day of the stay after
+  the later one's date. A later roll that's ruled nobody's, or has no ruling, blames no party. Both
+  rolls are named, and `statement` holds the visit back too. To release it, add a roll to the ship
+  that was offered, or give both one cause.
 - A visit is also held back if it has a document dated after `as_of`, if a move names a delay that
   isn't its own, or if an invoice's total wouldn't fit in 63 bits of cents.
 - So is a visit that may be invoiced under another visit, if that one is held back or isn't in the

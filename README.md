@@ -96,6 +96,7 @@ a fourth argument names one company.
 
 ## Limits
 - If an overdue ship's delay is never recorded, the roll's cause pays for the wait.
+- After a roll with no ship, its cause pays until the next ship that's recorded.
 - A lump sum under a container's next visit may be for the earlier one too, so it can hold back
   `rebill --visit` for that one until it's been replaced. Two visits that have each other's days
   need a full rebill.

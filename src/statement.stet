@@ -1,9 +1,10 @@
 // The account of one visit: each of its days and moves, and who pays for it.
 import time { Date }
+import ./blame { Delay }
 import ./handling { PricedMove }
-import ./records { Visit }
+import ./records { Roll, Visit }
 import ./schedule { Schedule }
-import ./storage { Day, Unexplained }
+import ./storage { Day, Stay, Unexplained }
 import ./timeline { Timeline, Unruled }
 import ./yard { Yard }
 
@@ -96,14 +97,36 @@ pub fn Statement.new(yard: Yard, visit: Visit) -> Statement fails Undecided {
   tariff = yard.tariff(visit)
   {
     stay = history.stay(yard)
-    Statement {
-      days: storage.price_days(stay, tariff, yard.records.precedence),
-      moves: handling.price_moves(visit.moves, stay, tariff, yard),
-    }
+    days = storage.price_days(stay, tariff, yard.records.precedence)
+    moves = handling.price_moves(visit.moves, stay, tariff, yard)
+    check_offers(visit.rolls, stay, yard)
+    Statement { days, moves }
   } catch e {
     match e {
       Unruled(unruled) => fail Undecided.unruled(unruled.delay)
       Unexplained(day) => fail Undecided.unexplained(day.date)
+      Undecided(undecided) => fail undecided
+    }
+  }
+}
+
+// A roll with no ship has every day until the next one. If another party is blamed for a roll in
+// the meantime, some of those days may be its doing, and only the ship that was offered says which.
+fn check_offers(rolls: [Roll], stay: Stay, yard: Yard) fails Undecided {
+  var stranded_by: Delay? = none
+  for roll in rolls.sorted_by(each => each.date) {
+    if stranded_by is some(first)
+        and first.last > roll.date.day_number()
+        and yard.cause(roll.id) is some(cause)
+        and cause != :nobody
+        and cause != first.cause {
+      fail Undecided.unknown_offer(first.id, roll.id)
+    }
+
+    if roll.to is not none {
+      stranded_by = none
+    } else if stranded_by is none {
+      stranded_by = stay.delays.first_where(delay => delay.id == roll.id)
     }
   }
 }

@@ -205,6 +205,47 @@ fn ready_for_second_ship(take rolls: List<Roll>) -> Records {
   given
 }
 
+// The line leaves it with no ship on the 10th, and it's put on the ship of the 24th.
+fn left_behind(take later_rolls: List<Roll>, take later_rulings: List<Ruling>) -> Records {
+  var given = on_schedule()
+  given.visits[0].left = march(24)
+  given.visits[0].rolls = later_rolls + [Roll { id: "R", date: march(10) }]
+  given.rulings = later_rulings + [ruling("R", :line)]
+  given
+}
+
+test "a later roll holds it back only if another party is blamed, and there's a day in doubt" {
+  (day, cause, is_held) = each<(Int, Cause?, Bool)>(
+    (23, :shipper, true),
+    (23, :terminal, true),
+    (23, :line, false),
+    (23, :nobody, false),
+    (23, none, false),
+    (24, :shipper, false),
+  )
+  rulings: List<Ruling> = if cause is some(found) { [ruling("later", found)] } else { [] }
+  given = left_behind([Roll { id: "later", date: march(day), to: "C" }], rulings)
+  if is_held {
+    expect statement_of(given) fails Undecided.unknown_offer("R", "later")
+  } else {
+    expect payers(given) == "shipper ".repeat(3) + "line ".repeat(14).trim()
+  }
+}
+
+test "a ship that was offered ends the doubt, though the shipper then leaves it with none again" {
+  rolls: List<Roll> = [
+    Roll { id: "offer", date: march(11), to: "B" },
+    Roll { id: "declined", date: march(11) },
+    Roll { id: "chosen", date: march(12), to: "C" },
+  ]
+  expect payers(left_behind(rolls, [ruling("declined", :shipper), ruling("chosen", :shipper)]))
+    == "shipper ".repeat(3) + "line ".repeat(7) + "shipper ".repeat(7).trim()
+  expect statement_of(left_behind(rolls, [
+    ruling("declined", :shipper),
+    ruling("chosen", :line),
+  ])) fails Undecided.unknown_offer("declined", "chosen")
+}
+
 test "a shipper isn't late for a ship that its container was taken off by the cutoff" {
   (rolled, payer) = each((5, "line "), (8, "line "), (9, "shipper "))
   direct: List<Roll> = [Roll { id: "R", date: march(rolled), to: "B" }]
@@ -278,6 +319,20 @@ fn missed_no_cutoff(given: Records, visit: Visit) -> Bool {
   ships[ships.size - 1] is not none
 }
 
+// Where a visit would be held back for two rolls, this gives them one cause, as a clerk could.
+fn with_agreeing_rolls(take given: Records) -> Records {
+  for visit in copy given.visits {
+    while model_unknown_offer(given, visit) is some((first, later)) {
+      cause = ruled(given, first)
+      for edit each_ruling in given.rulings {
+        if each_ruling.delay == later { each_ruling.cause = cause }
+      }
+    }
+  }
+
+  given
+}
+
 // A hold that's released on the day that it's placed misses no cutoff. With one on each day, the
 // default table gives the shipper any extra day that isn't protected.
 fn with_own_hold_each_day(given: Records, at: Int) -> Records {
@@ -291,7 +346,7 @@ fn with_own_hold_each_day(given: Records, at: Int) -> Records {
 }
 
 test "a shipper that missed no cutoff and asked for no roll pays for no extra day" (story: Story) {
-  given = Records { ..story.records(), precedence: blame.default_precedence }
+  given = Records { ..with_agreeing_rolls(story.records()), precedence: blame.default_precedence }
   for at, visit in given.visits {
     is_at_fault = story.shipments[at].overstays
       or visit.rolls.any(roll => ruled(given, roll.id) == :shipper)
@@ -311,8 +366,9 @@ test "a hold that isn't ruled the shipper's costs it nothing, and changes no oth
   days_after: Few,
   causes: (Cause, ShipCause)?,
 ) {
+  agreed = with_agreeing_rolls(story.records())
   for at in 0..story.shipments.size {
-    given = with_own_hold_each_day(story.records(), at)
+    given = with_own_hold_each_day(agreed, at)
     unheld = statement_of(given, at).days
     for ship in given.sailings {
       cutoff = ship.cutoff.day
