@@ -1107,3 +1107,49 @@ test "a visit is held back until the records have the ship that its shipper pass
     expect run_command("rebill offered ledger") == CommandResult { stdout: released }
   })
 }
+
+// Another container and shipper, booked after Acme Tea's container had left.
+fn later_visit(id: Name) -> Records {
+  var given = ready_on_the_6th()
+  given.visits[0] = Visit {
+    ..given.visits[0],
+    id,
+    container: "TGHU7654321",
+    shipper: "Zed Rice",
+    sailing: "C",
+    booked: march(18),
+    gate_in: march(20),
+    ready: march(20),
+    left: march(24),
+  }
+
+  given
+}
+
+test "a visit whose id was used before is held back, and the earlier invoices stand"
+    with scenarios {
+  history = [
+    itemized(1, 15, "V1", 9, 10),
+    Document { ..itemized(2, 15, "V1", 11, 14), payer: blue_line },
+  ]
+  saved = json.encode(history).replace("2027-", "2024-")
+  stderr = "rolled: V1 is held back: INV-000001 is dated before its booking and its gate-in, so its"
+    + " id may have been used before\n"
+  stdout = """
+    Invoice INV-000003 of 2024-03-31
+    To Zed Rice (shipper), for TGHU7654321 (V2)
+    storage 2024-03-23  10.00
+    storage 2024-03-24  10.00
+    total due           20.00
+
+    """
+  options = each("", "--dry-run", "--visit V1")
+  with_tool(() => {
+    write_file("ledger", saved)
+    write_records("records", later_visit("V1"))
+    write_records("renamed", later_visit("V2"))
+    expect run_command("rebill records ledger {options}") == CommandResult { exit_code: 1, stderr }
+    expect scenarios.read_file("ledger") == saved
+    expect run_command("rebill renamed ledger") == CommandResult { stdout }
+  })
+}
