@@ -18,11 +18,26 @@ spec fn Run.rebilled(self, id: Name, yard: Yard) -> Bool {
     and every held in @held_back { held.visit != id }
 }
 
+// None of the documents credits an invoice that's dated before both its visit's booking and its
+// gate-in, which would be some earlier visit's.
+spec fn spares_earlier_visits(issued: [Document], history: [Document], yard: Yard) -> Bool {
+  every document in issued {
+    every visit in yard.records.visits {
+      every invoice in history {
+        if document.visit == visit.id and document.credits == invoice.number {
+          invoice.date >= visit.booked or invoice.date >= visit.gate_in
+        }
+      }
+    }
+  }
+}
+
 // Adds the new documents to the ledger, and returns them too. A visit that's in the ledger and not
 // in the records is left alone.
 pub fn rebill(edit books: Ledger, yard: Yard) -> Run {
   claim books.documents == old books.documents + result.issued
   claim every document in result.issued { document.date == yard.records.as_of }
+  claim spares_earlier_visits(result.issued, old books.documents, yard)
 
   // For each visit that's rebilled, the invoices less the credit notes are exactly what's owed.
   claim every visit in yard.records.visits {
@@ -77,6 +92,7 @@ pub fn rebill_visit(edit books: Ledger, yard: Yard, id: Str) -> Run fails NoVisi
   claim succeeds == any visit in yard.records.visits { visit.id == id }
   claim if fails { identical(books, old books) }
   claim if succeeds { books.documents == old books.documents + result.issued }
+  claim if succeeds { spares_earlier_visits(result.issued, old books.documents, yard) }
 
   // No other visit gets a document, or is reported.
   claim if succeeds {
