@@ -27,6 +27,7 @@
 11. A run for one visit issues no document for any other visit.
 12. A full rebill that follows a run for one visit, with the same records, leaves each company owing
     what a full rebill alone would have.
+13. No rebill credits an invoice that's dated before both its visit's booking and its gate-in.
 
 ## Other rules
 Days and rates
@@ -84,7 +85,8 @@ Documents
 - A document is for one visit and one payer, and is dated `as_of`. The terminal gets invoices too.
 - A credit note cancels whole lines of one invoice. Lines that are still right aren't touched, and a
   lump sum is always credited and replaced by the days and moves themselves.
-- An invoice that names another container than its visit's record does is credited and replaced.
+- An invoice that names another container than its visit's record does is credited and replaced,
+  unless rule 13 forbids that.
 - Containers are told apart by the letters and digits of their numbers, whatever their case, so
   `MSKU1234565` is `msku 123456-5`. Ids and companies' names have to match exactly.
 - Numbers go on from the ledger's highest `INV-` and `CN-`.
@@ -96,6 +98,9 @@ Documents
   the later one's date. A later roll that's ruled nobody's, or has no ruling, blames no party. Both
   rolls are named, and `statement` holds the visit back too. To release it, add a roll to the ship
   that was offered, or give both one cause.
+- A visit is held back if a line still stands under its id, on an invoice that's dated before both
+  its booking and its gate-in. The first such invoice in the ledger is named, ahead of any other
+  reason. To release it, give the visit an id of its own, or correct its dates.
 - A visit is also held back if it has a document dated after `as_of`, if a move names a delay that
   isn't its own, or if an invoice's total wouldn't fit in 63 bits of cents.
 - So is a visit that may be invoiced under another visit, if that one is held back or isn't in the

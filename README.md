@@ -97,6 +97,9 @@ a fourth argument names one company.
 ## Limits
 - If an overdue ship's delay is never recorded, the roll's cause pays for the wait.
 - After a roll with no ship, its cause pays until the next ship that's recorded.
+- A visit's id must never be used again. That's only caught if a line still stands under it, on an
+  invoice that's dated before both the new visit's booking and its gate-in. Otherwise the earlier
+  visit's invoices are credited.
 - A lump sum under a container's next visit may be for the earlier one too, so it can hold back
   `rebill --visit` for that one until it's been replaced. Two visits that have each other's days
   need a full rebill.

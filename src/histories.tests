@@ -4,7 +4,7 @@
 import ./blame { Cause }
 import ./documents { Document, Item, Line, Payer }
 import ./ledger { Ledger }
-import ./rebilling { Run }
+import ./rebilling { HeldBack, Run }
 import ./records { Hold, Move, Name, Records, Visit }
 import ./samples { march, on_schedule, ruling }
 import ./stories { Few, Ship }
@@ -129,11 +129,12 @@ test "whatever the ledger holds and however the ids were mixed up, nothing is bi
         check_one_by_one(books, checked, lump_sums)
 
         before = times_charged(books.documents, lump_sums)
+        history = books.documents
         run = rebilling.rebill(edit books, checked)
         check_none_repeated(before, times_charged(books.documents, lump_sums))
         expect run.issued.all(document => run.held_back.all(held => held.visit != document.visit))
         expect rebilling.rebill(edit books, checked) == Run { held_back: run.held_back }
-        check_reasons(run, books.documents, checked.records)
+        check_reasons(run, history, checked.records)
       }
     }
   }
@@ -194,9 +195,31 @@ fn owing(history: [Document]) -> Map<Payer, Int> {
   cents
 }
 
-// If every delay has a ruling and every invoiced visit is in the records, nothing is held back.
+// The first invoice under the visit's id that's from before the visit, and isn't wholly credited.
+fn first_from_before(visit: Visit, history: [Document]) -> Name? {
+  history.first_where(invoice => {
+    credited = history.filter(each => each.credits == invoice.number).sum(each => each.lines.size)
+    invoice.kind == :invoice
+      and invoice.visit == visit.id
+      and invoice.date < visit.booked
+      and invoice.date < visit.gate_in
+      and credited < invoice.lines.size
+  })?.number
+}
+
+// A visit whose id was used before is held back for that. If there's none, every delay has a ruling
+// and every invoiced visit is in the records, nothing is held back.
 fn check_reasons(run: Run, history: [Document], given: Records) {
+  var reused = List<HeldBack>()
+  for visit in given.visits {
+    if first_from_before(visit, history) is some(invoice) {
+      reused.push(HeldBack { visit: visit.id, reason: :billed_earlier(invoice) })
+    }
+  }
+
+  expect run.held_back.filter(held => held.reason is :billed_earlier(_)) == reused
+
   is_complete = given.rulings.size == given.visits.size
     and history.all(document => given.visits.any(visit => visit.id == document.visit))
-  if is_complete { expect run.held_back.is_empty() }
+  if is_complete and reused.is_empty() { expect run.held_back.is_empty() }
 }

@@ -11,6 +11,7 @@ import ./yard { Yard }
 
 pub type Reason =
   | undecided(Undecided)
+  | billed_earlier(invoice: Name)
   | billed_later(Date)
   | billed_elsewhere(visit: Name, Item)
   | too_large
@@ -19,6 +20,8 @@ pub Reason is Shown {
   fn text(self) -> Text {
     match self {
       :undecided(undecided) => undecided.text()
+      :billed_earlier(invoice) =>
+        "{invoice} is dated before its booking and its gate-in, so its id may have been used before"
       :billed_later(date) => "it has a document dated {date}, which is after as_of"
       :billed_elsewhere(other, :storage(date)) =>
         "its storage on {date} is invoiced under the visit {other}"
@@ -97,6 +100,9 @@ pub spec fn cents_owed(account: Statement, party: Party) -> Int {
 pub spec fn has_reason(reason: Reason, visit: Visit, books: Ledger, yard: Yard) -> Bool {
   match reason {
     :undecided(why) => Statement(yard, visit) fails found and found == why
+    :billed_earlier(invoice) => any billed in books.billed(visit.id) {
+      billed.invoice == invoice and billed.date < visit.booked and billed.date < visit.gate_in
+    }
     :billed_later(date) => date > yard.records.as_of
       and any document in books.documents { document.visit == visit.id and document.date == date }
     :billed_elsewhere(_, _) => false
@@ -120,6 +126,12 @@ fn drafts_for(visit: Visit, books: Ledger, yard: Yard) -> List<Draft> {
   claim if fails reason { has_reason(reason, visit, books, yard) }
   claim if succeeds and is_right(books, visit, yard) { result.is_empty() }
 
+  // An invoice from before this visit may be an earlier one's, whose id has been used again.
+  standing = books.billed(visit.id)
+  if standing.first_where(billed => billed.date < min(visit.booked, visit.gate_in)) is some(early) {
+    fail Reason.billed_earlier(early.invoice)
+  }
+
   // An old export of the records mustn't undo what a newer one billed.
   if books.last_issued(visit.id) is some(date) and date > yard.records.as_of {
     fail Reason.billed_later(date)
@@ -127,7 +139,7 @@ fn drafts_for(visit: Visit, books: Ledger, yard: Yard) -> List<Draft> {
 
   account = Statement(yard, visit) catch undecided { fail Reason.undecided(undecided) }
   due = charges(account, visit, yard.records.terminal)
-  changes = corrections(books.billed(visit.id), due, visit.container)
+  changes = corrections(standing, due, visit.container)
   prove every party: Party {
     cents_charged(changes.to_invoice, party) <= cents_charged(due, party)
   } by {

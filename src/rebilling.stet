@@ -92,7 +92,9 @@ pub fn rebill_visit(edit books: Ledger, yard: Yard, id: Str) -> Run fails NoVisi
   claim succeeds == any visit in yard.records.visits { visit.id == id }
   claim if fails { identical(books, old books) }
   claim if succeeds { books.documents == old books.documents + result.issued }
-  claim if succeeds { spares_earlier_visits(result.issued, old books.documents, yard) }
+  claim if succeeds {
+    spares_earlier_visits(result.issued, old books.documents, yard)
+  }
 
   // No other visit gets a document, or is reported.
   claim if succeeds {

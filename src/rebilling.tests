@@ -245,6 +245,36 @@ test "older records don't undo a later bill" {
     == Run { held_back: [HeldBack { visit: "V1", reason: :billed_later(march(31)) }] }
 }
 
+test "an invoice holds its visit back if it's dated before both the booking and the gate-in" {
+  (booked, date, is_held) = each((1, 0, true), (1, 1, false), (5, 2, true), (5, 3, false))
+  invoice = earlier_invoice("A", Line { item: :lump_sum("Storage"), price: 30 })
+  var books = Ledger([Document { ..invoice, date: march(date) }]), given = on_schedule()
+  given.visits[0].booked = march(booked)
+  run = rebill(edit books, Yard(given))
+  expect run.held_back
+    == if is_held { [HeldBack { visit: "V1", reason: :billed_earlier("A") }] } else { [] }
+  expect run.issued.is_empty() == is_held
+}
+
+test "the first such invoice that still stands is named, and crediting them releases the visit" {
+  lump_sum = earlier_invoice("own", Line { item: :lump_sum("Storage"), price: 30 })
+  early = [("B", -3), ("A", -5)].map(((number, date)) => Document {
+    ..lump_sum,
+    number: "{number}",
+    date: march(date),
+  })
+
+  var books = Ledger([lump_sum] + early)
+  for invoice in early {
+    expect rebill(edit books, Yard(on_schedule()))
+      == Run { held_back: [HeldBack { visit: "V1", reason: :billed_earlier(invoice.number) }] }
+    books.post(samples.credit_note("for {invoice.number}", 0, invoice))
+  }
+
+  expect issued(edit books, on_schedule())
+    == ["CN-000001 for own Acme Tea 30.00", "INV-000001 Acme Tea 30.00"]
+}
+
 test "a total that's too large holds the visit back, with nothing credited" {
   var books = Ledger([]), given = rolled_by(:line)
   _ = issued(edit books, rolled_by(:shipper))
