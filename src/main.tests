@@ -1153,3 +1153,61 @@ test "a visit whose id was used before is held back, and the earlier invoices st
     expect run_command("rebill renamed ledger") == CommandResult { stdout }
   })
 }
+
+// It's held for its shipper's fault from the 7th, and taken back on the 14th.
+fn taken_back(take changes: List<SailingChange>) -> Records {
+  var given = ready_on_the_6th()
+  given.sailings[0].changes = changes
+  given.visits[0].left = march(14)
+  given.visits[0].holds = [Hold { id: "H1", placed: march(7), released: march(14) }]
+  given.rulings = [ruling("late", :line), ruling("H1", :shipper)]
+  given
+}
+
+test "for a cutoff after it left, a container is only ready if it was by the day that it left"
+    with scenarios {
+  var given = taken_back([change("late", 9, 20)])
+  given.visits[0].ready = march(17)
+  add_second_visit(edit given, [], [Hold { id: "H2", placed: march(11), released: march(13) }])
+  given.visits[1].ready = march(12)
+  given.rulings.push(ruling("H2", :shipper))
+  stdout = """
+    V1: MSKU1234565, shipped by Acme Tea with Blue Line
+    date        item   payer    price  relief  delay
+    2024-03-06  day 1  free      0.00
+    2024-03-07  day 2  free      0.00
+    2024-03-08  day 3  free      0.00
+    2024-03-09  day 4  shipper  10.00
+    2024-03-10  day 5  shipper  10.00
+    2024-03-11  day 6  shipper  10.00          H1
+    2024-03-12  day 7  shipper  20.00          H1
+    2024-03-13  day 8  shipper  20.00          H1
+    2024-03-14  day 9  shipper  20.00          H1
+
+    V2: TGHU7654321, shipped by Zed Rice with Blue Line
+    date        item   payer    price  relief  delay
+    2024-03-06  day 1  free      0.00
+    2024-03-07  day 2  free      0.00
+    2024-03-08  day 3  free      0.00
+    2024-03-09  day 4  shipper  10.00
+    2024-03-10  day 5  shipper  10.00
+    2024-03-11  day 6  line     10.00          late
+    2024-03-12  day 7  line     20.00          late
+    2024-03-13  day 8  line     20.00          late
+    2024-03-14  day 9  line     20.00          late
+
+    """
+  with_tool(() => {
+    write_records("records", given)
+    expect run_command("statement records") == CommandResult { stdout }
+  })
+}
+
+test "a cutoff that's announced after a container left doesn't undo its bill" with scenarios {
+  late = SailingChange { ..change("late", 9, 17), cutoff: march(8) }
+  with_tool(() => {
+    write_records("records", taken_back([late, change("later", 16, 20)]))
+    write_file("ledger", json.encode([itemized(1, 28, "V1", 9, 14)]).replace("2027-", "2024-"))
+    expect run_command("rebill records ledger") == CommandResult {}
+  })
+}
