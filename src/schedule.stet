@@ -11,6 +11,11 @@ pub data Schedule { booked: DayNumber, notices: List<Notice> }
 
 // The visit has to be one of the yard's.
 pub fn Schedule.new(yard: Yard, visit: Visit) -> Schedule {
+  // Papers that are completed after the container left never make it ready on time.
+  claim every notice in result.notices {
+    if notice.was_ready { had_papers_in_yard(visit) }
+  }
+
   as_of = yard.records.as_of
   rolls = visit.rolls.sorted_by(roll => roll.date)
   booking = leg_of(yard.sailing(visit.sailing), visit.booked, rolls.first()?.date else as_of)
@@ -108,6 +113,10 @@ fn is_ready_on(visit: Visit, cutoff: Date, yard: Yard) -> Bool {
   })
 
   visit.gate_in <= cutoff and ready <= cutoff and not is_held
+}
+
+spec fn had_papers_in_yard(visit: Visit) -> Bool {
+  visit.ready is some(ready) and ready <= (visit.left else ready)
 }
 
 // Whether the first `count` notices had the container due to leave before this day. A notice can't

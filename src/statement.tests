@@ -23,6 +23,10 @@ fn decision(given: Records, at: Int) -> Decision {
 // The opposite of `march`.
 fn day_of(date: Date) -> Int { date.day_number() - march(0).day_number() }
 
+fn last_departure(sailing: Sailing) -> Date {
+  sailing.changes.sorted_by(each => each.announced).last()?.departs else sailing.departs
+}
+
 test "a visit isn't billed on a guess" {
   var given = on_schedule()
   given.visits[0].left = march(17)
@@ -101,9 +105,9 @@ test "nobody gains by keeping quiet about an overdue ship until a container is o
     ships: List<Name?> = [visit.sailing] + visit.rolls.map(roll => roll.to)
     for leg, roll in visit.rolls {
       ship = given.sailings.find_where(sailing => sailing.id == ships[leg]) else continue
-      latest = given.sailings[ship].changes.sorted_by(each => each.announced).last()
-      was_due = latest?.departs else given.sailings[ship].departs
-      is_overdue = was_due < roll.date and (latest?.announced else roll.date) <= roll.date
+      was_due = last_departure(given.sailings[ship])
+      is_overdue = was_due < roll.date
+        and given.sailings[ship].changes.all(each => each.announced <= roll.date)
       if not is_overdue or ships[leg + 1..].has(ships[leg]) { continue }
 
       (rolled, departs) = (day_of(roll.date), day_of(was_due) + days_late)
@@ -296,10 +300,9 @@ test "a ready shipper pays no more if its ship slips, whatever happened before" 
     expect shipper_total(slipped, at) <= on_time
 
     // If it had stayed past its ship, the slip would take over some of those days.
-    sailing = given.sailings[sailing_at]
-    departed =
-      sailing.changes.sorted_by(each => each.announced).last()?.departs else sailing.departs
-    if departed == left { expect shipper_total(slipped, at) == on_time }
+    if last_departure(given.sailings[sailing_at]) == left {
+      expect shipper_total(slipped, at) == on_time
+    }
   }
 }
 
@@ -450,6 +453,58 @@ test "a roll with no ship is billed for no day that another party's choice of sh
   }
 }
 
+// The container is taken back some days after it was put on its last ship. Its shipper's own holds
+// make each day show whether it counted as ready.
+fn taken_back(story: Story, at: Int, stayed: Fortnight, papers: Fortnight) -> Records {
+  var given = Records { ..story.records(), as_of: march(90) }
+  visit = given.visits[at]
+  left = day_of(max(visit.gate_in, visit.rolls.last()?.date else visit.booked)) + stayed
+  given.visits[at] = Visit {
+    ..visit,
+    left: march(left),
+    ready: march(left + 6 - papers),
+    moves: [],
+  }
+
+  with_own_hold_each_day(given, at)
+}
+
+// It compares two bills, and doesn't ask who was ready.
+test "papers, holds and cutoffs that all come after a container left change nobody's bill" (
+  story: Story,
+  stayed: Fortnight,
+  papers: Fortnight,
+  gap: Few,
+) {
+  for at in 0..story.shipments.size {
+    given = taken_back(story, at, stayed, papers)
+    visit = given.visits[at]
+    left = visit.left else panic("it was taken back")
+    after = day_of(left) + 1 + gap
+
+    // This forgets all that happened to the container after it left.
+    var until_then = copy given
+    if visit.ready is some(ready) and ready > left { until_then.visits[at].ready = none }
+    for edit hold in until_then.visits[at].holds {
+      if hold.released is some(released) and released > left { hold.released = none }
+    }
+
+    expect decision(given, at) == decision(until_then, at)
+
+    // This adds a hold, and a later cutoff for each ship that wasn't due before it left.
+    var later = copy given
+    later.visits[at].holds.push(Hold { id: "afterward", placed: march(after) })
+    later.rulings.push(ruling("afterward", :shipper))
+    for edit sailing in later.sailings {
+      if last_departure(sailing) >= left {
+        sailing.changes.push(change("{sailing.id} afterward", 89, 99))
+      }
+    }
+
+    expect decision(later, at) == decision(given, at)
+  }
+}
+
 // A container is put on a ship by its booking and by each roll, which can't come after it has gone.
 test "a ship that a container is given after it left changes nobody's bill" (
   story: Story,
@@ -477,6 +532,7 @@ test "a ship that a container is given after it left changes nobody's bill" (
 data Notice { id: Text, date: Date, due: Date?, was_ready: Bool }
 
 fn met_cutoff(given: Records, visit: Visit, cutoff: Date) -> Bool {
+  if visit.left is some(left) and left < cutoff { return met_cutoff(given, visit, left) }
   visit.gate_in <= cutoff
     and (visit.ready is some(ready) and ready <= cutoff)
     and visit.holds
@@ -514,7 +570,9 @@ fn notices(given: Records, visit: Visit) -> List<Notice> {
 
     if due < booking.date { due = booking.date }
     found.push(Notice { id: booking.id, date: booking.date, due, was_ready })
-    if met_cutoff(given, visit, cutoff) or later.any(c => met_cutoff(given, visit, c.cutoff)) {
+    left = visit.left else march(999)
+    counted = later.filter(c => not (c.cutoff > left and c.announced > left))
+    if met_cutoff(given, visit, cutoff) or counted.any(c => met_cutoff(given, visit, c.cutoff)) {
       was_ready = true
     }
 
@@ -700,4 +758,15 @@ test "so does that of a container that was left with no ship" (
   var given = stranding.records(causes.0, causes.1)
   if stranding.again is not none { given.rulings.push(ruling("again", causes.2)) }
   check_against_model(given, 0)
+}
+
+// In a story, a container never leaves before its ship.
+test "so does that of a container that was taken back" (
+  story: Story,
+  stayed: Fortnight,
+  papers: Fortnight,
+) {
+  for at in 0..story.shipments.size {
+    check_against_model(taken_back(story, at, stayed, papers), at)
+  }
 }
