@@ -12,7 +12,8 @@
 2. A change of payer never restarts the rising rate scale.
 3. A shipper whose container was ready on time pays nothing extra for a ship's delay. That goes for
    an overdue ship's delay however late it's announced. The container was ready if, at the cutoff,
-   it was in the yard with its papers complete, and under no hold that's ruled its shipper's.
+   or on the day that it left if that was sooner, it was in the yard with its papers complete, and
+   under no hold that's ruled its shipper's.
 4. Nobody pays for an extra day or move that they didn't cause.
 5. Nobody is charged twice. After a rebill, each party's invoices less its credit notes are exactly
    what it owes, and rebilling again issues nothing.
@@ -28,6 +29,7 @@
 12. A full rebill that follows a run for one visit, with the same records, leaves each company owing
     what a full rebill alone would have.
 13. No rebill credits an invoice that's dated before both its visit's booking and its gate-in.
+14. Papers that are completed after a container left never make it ready on time.
 
 ## Other rules
 Days and rates
@@ -65,6 +67,10 @@ Delays
 - Whether a container is ready on time is judged at the end of a cutoff day. Any cutoff that was in
   force while it was booked on that ship will do, and it then counts as on time for each later ship
   too.
+- A cutoff that comes after the container left counts only if it was announced by the day that it
+  left. Whether the container was ready is then judged at the end of that day. A change that counts
+  as announced on the day of a roll does so here too, even if it really came after the container
+  left.
 - A hold over a cutoff makes it late only if the latest ruling on that hold blames the shipper. One
   with no ruling yet doesn't, and if it's later ruled the shipper's, the next rebill corrects the
   bill. A hold's own days earn no relief.

@@ -42,12 +42,14 @@ fn readiness(visit: Visit, legs: [Leg?], rolls: [Roll], yard: Yard) -> List<Bool
   require legs.size == rolls.size + 1
 
   // Meeting any cutoff that was announced counts, so that a change can't make a shipper late.
-  var was_ready = legs.map(leg => cutoffs(leg).any(cutoff => is_ready_on(visit, cutoff, yard)))
+  var was_ready =
+    legs.map(leg => cutoffs(leg, visit.left).any(cutoff => is_ready_on(visit, cutoff, yard)))
 
   // Nor can somebody else's roll. If that came before a cutoff was over, the next ship's will do.
   for at, roll in reverse rolls {
     is_excused = legs[at] is none
-      or (yard.cause(roll.id) != :shipper and cutoffs(legs[at]).any(cutoff => roll.date <= cutoff))
+      or (yard.cause(roll.id) != :shipper
+        and cutoffs(legs[at], visit.left).any(cutoff => roll.date <= cutoff))
     if is_excused and was_ready[at + 1] { was_ready[at] = true }
   }
 
@@ -98,21 +100,28 @@ fn Leg.notices(self, was_ready: Bool) -> List<Notice> {
   @changes.map(change => Notice(change.id, change.announced, change.departs, was_ready))
 }
 
-fn cutoffs(leg: Leg?) -> List<Date> {
+// A cutoff after the container left only counts if it had been announced by the day that it left.
+fn cutoffs(leg: Leg?, left: Date?) -> List<Date> {
   booked = leg else return []
-  [booked.cutoff] + booked.changes.map(change => change.cutoff)
+  counted = booked.changes.filter(
+    change => not (left is some(day) and day < change.cutoff and day < change.announced)
+  )
+
+  [booked.cutoff] + counted.map(change => change.cutoff)
 }
 
-// Only a hold that's ruled the shipper's makes it late, so one with no ruling yet doesn't.
+// Only a hold that's ruled the shipper's makes it late, so one with no ruling yet doesn't. If it
+// left before the cutoff, it's judged as it was at the end of that day.
 fn is_ready_on(visit: Visit, cutoff: Date, yard: Yard) -> Bool {
   ready = visit.ready else return false
+  day = min(cutoff, visit.left else cutoff)
   is_held = visit.holds.any(hold => {
-    hold.placed <= cutoff
-      and not (hold.released is some(released) and released <= cutoff)
+    hold.placed <= day
+      and not (hold.released is some(released) and released <= day)
       and yard.cause(hold.id) == :shipper
   })
 
-  visit.gate_in <= cutoff and ready <= cutoff and not is_held
+  visit.gate_in <= day and ready <= day and not is_held
 }
 
 spec fn had_papers_in_yard(visit: Visit) -> Bool {

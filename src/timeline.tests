@@ -189,6 +189,24 @@ test "a cutoff that was put back counts, whether that was before the booking or 
   expect delays_in(given).ends_with("R 13-17*")
 }
 
+test "a cutoff after it left has to be announced by that day, and is judged at the end of it" {
+  (announced, cutoff, papers, is_ready) =
+    each((14, 18, 14, true), (14, 18, 15, false), (15, 18, 14, false), (15, 14, 14, true))
+  var given = leaving_on(14)
+  given.visits[0].ready = march(papers)
+  given.sailings[0].changes = [change("late", announced, cutoff + 2)]
+  expect delays_in(given) == if is_ready { "late 11-14*" } else { "late 11-14" }
+}
+
+test "a change that counts as announced on the day of a roll does so for its cutoff too" {
+  var given = leaving_on(17)
+  given.visits[0].ready = march(12)
+  given.sailings[0].changes = [change("late", each(15, 18), 25)]
+  given.visits[0].rolls = [roll("R", 15, "B")]
+  given.rulings = [ruling("late", :line), ruling("R", :shipper)]
+  expect delays_in(given) == "late 11-17*"
+}
+
 test "a change can't give back the days before it was announced" {
   var given = leaving_on(17)
   given.sailings[0].changes = [change("mistaken", 8, 2), change("corrected", 9, 17)]
