@@ -1211,3 +1211,29 @@ test "a cutoff that's announced after a container left doesn't undo its bill" wi
     expect run_command("rebill records ledger") == CommandResult {}
   })
 }
+
+test "a second --visit or --company is refused, even with the same value" with scenarios {
+  (command, option, first, other) = each(
+    ("rebill records ledger", "--visit", "V1", "V2"),
+    ("rebill records ledger --dry-run", "--visit", "V1", "V2"),
+    ("statement records", "--visit", "V1", "V2"),
+    ("account records ledger payments", "--company", "'Acme Tea'", "'Bolt Tools'"),
+  )
+  second = each(first, other)
+  joint = each(" ", "=")
+  with_three_shippers(saved => {
+    write_file("payments", `{"terms": 30, "payments": []}`)
+    refused = run_command("{command} {option} {first} {option}{joint}{second}")
+    expect refused.exit_code == 2 and refused.stdout == ""
+    expect refused.stderr.contains("{option} was given twice")
+    expect scenarios.read_file("ledger") == saved
+  })
+}
+
+test "a second --dry-run is harmless" with scenarios {
+  with_tool(() => {
+    expect run_command("rebill records ledger --dry-run --dry-run")
+      == CommandResult { stdout: example_documents }
+    expect scenarios.read_file_bytes("ledger") == example_ledger
+  })
+}
