@@ -154,6 +154,8 @@ Accounts
 - A payment or a refund may have a document's number as its id. It's still a separate entry.
 
 Refusals
+- Every command refuses a second `--visit` or `--company`, even with the same value, and names the
+  option.
 - The whole run is refused for an unknown field, a repeated or unknown id, a visit with no tariff,
   dates out of order, an event dated after `as_of`, or two visits of one container on the same day.
   Sailing changes, rolls and holds share one set of ids.

@@ -195,7 +195,7 @@ fn main() -> u8 {
   claim never uses files except [run]
   claim never uses Clock.now except [refuse_future]
 
-  command = cli.read<Command>("rolled") catch e { return cli.report(e) }
+  command = cli.read<Command>("rolled", reject_repeats: true) catch e { return cli.report(e) }
   run(command) catch failure {
     match failure {
       :refused(message) => report_error(2, message)
