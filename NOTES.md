@@ -1,11 +1,7 @@
 # Notes
 
 ## Open questions about the spec
-1. **May `rebill --visit` charge twice until the next full rebill?** If a visit's days stand under
-   another visit in the records, a full rebill credits them there and invoices them here. The ticket
-   asks for that invoice, and forbids that credit note. Rule 5 outranks it, so the visit is held
-   back instead. A lump sum doesn't say what it's for, so one under the container's next visit can
-   do that too, though it may be that visit's own.
+None.
 
 ## Rules that must always hold
 1. Each day in the yard is free, waived or charged to exactly one party.
@@ -16,7 +12,8 @@
    under no hold that's ruled its shipper's.
 4. Nobody pays for an extra day or move that they didn't cause.
 5. Nobody is charged twice. After a rebill, each party's invoices less its credit notes are exactly
-   what it owes, and rebilling again issues nothing.
+   what it owes, and rebilling again issues nothing. A run for one visit holds it back rather than
+   charge for what may still stand under another.
 6. An issued document is never changed or lost, and no two have the same number.
 7. The command never saves a new document that's dated more than a day after today's date in UTC.
 8. Every cent is counted once. An account's balance is its invoices and refunds less its credit
@@ -122,15 +119,16 @@ A run for one visit
 - It issues what a full rebill would for that visit, in the same order, and its numbers leave no
   gaps for other visits. If a full rebill would hold the visit back, so does this, for the same
   reason. No other visit is reported.
-- It also holds the visit back if it might charge a second time for what a full rebill would credit
-  under another visit. That's when one of these stands there, for this container:
+- Nobody is charged twice, even until the next full rebill. So it also holds the visit back if it
+  might charge a second time for what a full rebill would credit under another visit. That's when
+  one of these stands there, for this container:
   - a day that this run would invoice
   - a lump sum that may be this visit's, as above, if this run would invoice a day or move that
     doesn't stand under this visit already
   - a move that may be this visit's, as above, and that a full rebill would credit
 - So that never holds back a visit that needs only credit notes, or nothing. To release one, rebill
-  the other visit first, or run a full rebill. Two visits that have each other's days need the full
-  one.
+  the other visit first, or run a full rebill. Two visits that have each other's days, or whose lump
+  sums hold each other back, need the full one.
 
 Accounts
 - An account belongs to one party and name, and the terminal has none. Its entries are its

@@ -101,8 +101,9 @@ a fourth argument names one company.
   invoice that's dated before both the new visit's booking and its gate-in. Otherwise the earlier
   visit's invoices are credited.
 - A lump sum under a container's next visit may be for the earlier one too, so it can hold back
-  `rebill --visit` for that one until it's been replaced. Two visits that have each other's days
-  need a full rebill.
+  `rebill --visit` for that one until it's been replaced.
+- Two visits of one container whose lump sums hold each other back need a full rebill. So do two
+  that have each other's days.
 - An invoice that has both its visit and its container wrong is billed again. So is a move that was
   invoiced under another visit before it was made.
 - An `as_of` that's wrong but not in the future is believed, as is any `as_of` by the library.

@@ -343,6 +343,21 @@ test "neither of two visits that swap their days can be rebilled alone" {
   expect rebill_visit(edit books, swapped, "V2") == held_alone("V2", "V1", :storage(march(3)))
 }
 
+test "nor can two whose lump sums hold each other back, but a full rebill does both" {
+  item: Item = :lump_sum("Storage")
+  first = earlier_invoice("A", Line { item, price: 10 })
+  var books = Ledger([first, Document { ..first, number: "B", visit: "V2" }])
+  checked = Yard(week_by_week(["V1", "V2"]))
+  expect rebill_visit(edit books, checked, "V1") == held_alone("V1", "V2", item)
+  expect rebill_visit(edit books, checked, "V2") == held_alone("V2", "V1", item)
+  expect rebill(edit books, checked).issued.map(summary) == [
+    "CN-000001 for A Acme Tea 10.00",
+    "INV-000001 Acme Tea 110.00",
+    "CN-000002 for B Acme Tea 10.00",
+    "INV-000002 Acme Tea 90.00",
+  ]
+}
+
 // V1 is billed by the first records. Then the line is invoiced under V2, which the second add.
 fn billed_with_stray(line: Line, first: Records, edit second: Records) -> Ledger {
   var books = Ledger([])
