@@ -171,6 +171,12 @@ pub fn Ledger.billed(self, visit: Name) -> [Billed] {
     }
   }
 
+  claim every billed in result {
+    every document in @documents {
+      if document.number == billed.invoice { document.date == billed.date }
+    }
+  }
+
   @standing.get(visit) else []
 }
 

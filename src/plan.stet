@@ -90,6 +90,16 @@ pub spec fn is_right(books: Ledger, visit: Visit, yard: Yard) -> Bool {
   }
 }
 
+// What a document credits isn't an invoice that's dated before both the visit's booking and its
+// gate-in, which would be some earlier visit's.
+pub spec fn spares_earlier(credits: Name?, visit: Visit, history: [Document]) -> Bool {
+  every invoice in history {
+    if credits == invoice.number {
+      invoice.date >= visit.booked or invoice.date >= visit.gate_in
+    }
+  }
+}
+
 // What the statement charges a party, in cents.
 pub spec fn cents_owed(account: Statement, party: Party) -> Int {
   account.days.sum(day => share(party, day.outcome, day.rate.units - day.relief.units))
@@ -114,6 +124,10 @@ pub spec fn has_reason(reason: Reason, visit: Visit, books: Ledger, yard: Yard) 
 pub fn Plan.new(visit: Visit, books: Ledger, yard: Yard) -> Plan {
   claim if result is :issue(drafts) { settles(books.documents, drafts, visit, yard) }
   claim if result is :issue(drafts) and is_right(books, visit, yard) { drafts.is_empty() }
+  claim if result is :issue(drafts) {
+    every draft in drafts { spares_earlier(draft.credits, visit, books.documents) }
+  }
+
   claim if result is :held_back(reason) { has_reason(reason, visit, books, yard) }
 
   drafts = drafts_for(visit, books, yard) catch reason { return :held_back(reason) }
@@ -125,6 +139,9 @@ fn drafts_for(visit: Visit, books: Ledger, yard: Yard) -> List<Draft> {
   claim if succeeds { settles(books.documents, result, visit, yard) }
   claim if fails reason { has_reason(reason, visit, books, yard) }
   claim if succeeds and is_right(books, visit, yard) { result.is_empty() }
+  claim if succeeds {
+    every draft in result { spares_earlier(draft.credits, visit, books.documents) }
+  }
 
   // An invoice from before this visit may be an earlier one's, whose id has been used again.
   standing = books.billed(visit.id)
@@ -161,6 +178,9 @@ fn credit_notes(wrong: [Billed]) -> List<Draft> {
   }
 
   claim if wrong.is_empty() { result.is_empty() }
+  claim every draft in result {
+    any billed in wrong { draft.credits == billed.invoice }
+  }
 
   var drafts = List<Draft>()
   groups = wrong.group_by(billed => billed.invoice)
@@ -202,6 +222,10 @@ fn invoices(missing: [Charge], container: Name) -> List<Draft> {
     every charge: Charge {
       times_drafted(result, charge) == missing.count(each => each == charge)
     }
+  }
+
+  claim if succeeds {
+    every draft in result { draft.credits is none }
   }
 
   claim succeeds or fails :too_large

@@ -18,16 +18,11 @@ spec fn Run.rebilled(self, id: Name, yard: Yard) -> Bool {
     and every held in @held_back { held.visit != id }
 }
 
-// None of the documents credits an invoice that's dated before both its visit's booking and its
-// gate-in, which would be some earlier visit's.
+// None of the documents credits an invoice from before its visit.
 spec fn spares_earlier_visits(issued: [Document], history: [Document], yard: Yard) -> Bool {
   every document in issued {
     every visit in yard.records.visits {
-      every invoice in history {
-        if document.visit == visit.id and document.credits == invoice.number {
-          invoice.date >= visit.booked or invoice.date >= visit.gate_in
-        }
-      }
+      if document.visit == visit.id { plan.spares_earlier(document.credits, visit, history) }
     }
   }
 }
@@ -180,7 +175,9 @@ fn carry_out(edit books: Ledger, take plans: List<Plan>, yard: Yard) -> Run {
 
   claim every document in result.issued {
     any at, visit in yard.records.visits {
-      visit.id == document.visit and (old plans)[at] is :issue(drafts) and drafts.size > 0
+      visit.id == document.visit
+        and (old plans)[at] is :issue(drafts)
+        and any draft in drafts { is_issue_of(document, draft) }
     }
   }
 
@@ -219,7 +216,7 @@ fn carry_out(edit books: Ledger, take plans: List<Plan>, yard: Yard) -> Run {
       any i in 0..at {
         visits[i].id == books.documents[n].visit
           and (old plans)[i] is :issue(drafts)
-          and drafts.size > 0
+          and any draft in drafts { is_issue_of(books.documents[n], draft) }
       }
     }
 
