@@ -30,6 +30,8 @@ pub fn Schedule.new(yard: Yard, visit: Visit) -> Schedule {
   was_ready = readiness(visit, legs, rolls, yard)
   var notices = booking.notices(was_ready[0])
   for at, roll in rolls {
+    invariant had_papers_in_yard(visit) or every notice in notices { not notice.was_ready }
+
     notices.push(Notice(roll.id, roll.date, legs[at + 1]?.departs, was_ready[at]))
     if legs[at + 1] is some(leg) { notices.append(leg.notices(was_ready[at + 1])) }
   }
@@ -40,6 +42,7 @@ pub fn Schedule.new(yard: Yard, visit: Visit) -> Schedule {
 // Whether the container counts as ready on time for each leg. A leg is none if it had no ship.
 fn readiness(visit: Visit, legs: [Leg?], rolls: [Roll], yard: Yard) -> List<Bool> {
   require legs.size == rolls.size + 1
+  claim had_papers_in_yard(visit) or every is_ready in result { not is_ready }
 
   // Meeting any cutoff that was announced counts, so that a change can't make a shipper late.
   var was_ready =
