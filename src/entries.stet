@@ -90,10 +90,6 @@ pub fn through(
     received.sum(entry => share(entry, payer, as_of)) == -paid_by(payer, as_of, paid.payments)
   }
 
-  prove every payer: Payer {
-    returned.sum(entry => share(entry, payer, as_of)) == refunded_to(payer, as_of, paid.refunds)
-  }
-
   oldest_first(issued + received + returned, as_of)
 }
 

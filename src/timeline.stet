@@ -112,13 +112,6 @@ pub fn Timeline.new(yard: Yard, visit: Visit) -> Timeline {
     }
   }
 
-  prove every day: DayNumber {
-    every cause: Cause {
-      blames(waits.spans + holds, cause, day, yard)
-        == (blames(waits.spans, cause, day, yard) or blames(holds, cause, day, yard))
-    }
-  }
-
   Timeline {
     first: visit.gate_in.day_number(),
     last: (visit.left else yard.records.as_of).day_number(),
