@@ -28,6 +28,8 @@ reports no other visit. It still checks all of the records and the ledger, and r
 isn't in the records. If it would invoice something that may still stand under another visit, it
 holds the visit back and names the other. Rebill that one first, or run a full rebill.
 
+Every command refuses a second `--visit` or `--company`.
+
 `rebill` refuses records whose `as_of` is more than one day after today's date in UTC. `statement`
 and `rebill --dry-run` take any date, so they can show what a longer wait would cost.
 
@@ -136,16 +138,21 @@ Proved of every statement that's made:
   answers for its day.
 
 Those proofs start from the container's schedule: the rolls and sailing changes that it saw, and
-whether it had been ready on time at each. Reading that from the records is only tested, by examples
-and against a slow model, on generated stories of several containers that share ships. That includes
-which holds over a cutoff make a container late. Which of two rulings or moves on one day came later
-is only tested too, and so is that a statement is refused only when it has to be.
+whether it had been ready on time at each. It's proved that a container never counts as ready if its
+papers weren't complete by the day that it left. The rest of reading the schedule from the records
+is only tested, by examples and against a slow model, on generated stories of several containers
+that share ships. That includes which cutoffs count, which holds over one make a container late, and
+that an overdue ship's delay counts however late it's announced.
+
+Which of two rulings or moves on one day came later is only tested too. So is that a statement is
+refused when it needs the ship that was offered, and that it's refused only when it has to be.
 
 ### Rebilling
 Proved of both a full rebill and a run for one visit, from any ledger:
 - Once a visit is rebilled, each company's invoices less its credit notes are exactly its days and
   moves on the statement, line for line.
 - A visit gets no document if it's held back, isn't in the records, or was billed correctly already.
+- No invoice is credited that's dated before both its visit's booking and its gate-in.
 - A run only adds documents to the ledger, each dated `as_of`. A document's total is the sum of its
   lines, less their relief.
 - The command changes a file only for a rebill that isn't a dry run. The ledger that it hands over
@@ -157,6 +164,7 @@ Proved of a full rebill:
   before both its booking and its gate-in.
 - A visit is held back only for one of these reasons:
   - its statement is refused
+  - a line stands under its id, on an invoice that's dated before both its booking and its gate-in
   - it has a document dated after `as_of`
   - something that may be its own is still invoiced under a visit that's held back or missing
   - a party owes more for it than fits in 63 bits of cents
@@ -176,6 +184,8 @@ and mixed-up ids:
 - A move that's invoiced under another visit isn't billed again. Nor is a lump sum, by a run for one
   visit.
 - An invoice for the wrong container is replaced, and lines that are still right are left alone.
+- A visit with a line from before its booking and gate-in is held back, and the first such invoice
+  is named.
 - A second rebill issues nothing.
 - A run for one visit issues what a full rebill would for it. It holds the visit back only if a full
   rebill would, or if it might bill again what's invoiced under another visit.
