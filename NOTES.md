@@ -100,7 +100,7 @@ Documents
   is blamed on a party that didn't cause the first, and the first has an extra day of the stay after
   the later one's date. A later roll that's ruled nobody's, or has no ruling, blames no party. Both
   rolls are named, and `statement` holds the visit back too. To release it, add a roll to the ship
-  that was offered, or give both one cause.
+  that was offered, ahead of the later roll, or give both one cause.
 - A visit is held back if a line still stands under its id, on an invoice that's dated before both
   its booking and its gate-in. The first such invoice in the ledger is named, ahead of any other
   reason. To release it, give the visit an id of its own, or correct its dates.
