@@ -1,4 +1,4 @@
-// Rules 8 to 10, and a slow model of settling that's written from the ticket's words. A few
+// Rules 8 to 10 of NOTES.md, and a slow model of the four steps of settling that it gives. A few
 // companies are invoiced, credited, paid and refunded over a few days, listed in any date order.
 import ./accounts { Account }
 import ./documents { Document, Line, Payer }
