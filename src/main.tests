@@ -246,10 +246,7 @@ fn held_then_own_roll() -> Records {
   given
 }
 
-// Moves the samples' March to 2024, which is in the simulated machine's past.
-fn write_records(path: Str, given: Records) {
-  write_file(path, json.encode(given).replace("2027-", "2024-"))
-}
+fn write_records(path: Str, given: Records) { write_file(path, json.encode(given)) }
 
 const statement_through_late_ship = """
   V1: MSKU1234565, shipped by Acme Tea with Blue Line
@@ -443,8 +440,11 @@ fn check_rebill_ahead(today: Date, second: Int, days_ahead: Int) {
 }
 
 test "as_of may be tomorrow in UTC and no later, whatever the time of day" with scenarios {
-  today =
-    each(march(10), Date { year: 2027, month: 12, day: 31 }, Date { year: 2028, month: 2, day: 28 })
+  today = each(
+    Date { year: 2027, month: 3, day: 10 },
+    Date { year: 2027, month: 12, day: 31 },
+    Date { year: 2028, month: 2, day: 28 },
+  )
   check_rebill_ahead(today, each(0, 86_399), each(-1, 0, 1, 2, 366))
 }
 
@@ -515,11 +515,11 @@ fn check_account(
   options: Str,
   expected: CommandResult,
 ) {
-  saved = json.encode(history).replace("2027-", "2024-")
+  saved = json.encode(history)
   with_tool(() => {
     write_records("records", given)
     write_file("ledger", saved)
-    write_file("payments", json.encode(paid).replace("2027-", "2024-"))
+    write_file("payments", json.encode(paid))
     expect run_command("account records ledger payments {options}") == expected
     expect scenarios.read_file("ledger") == saved
   })
@@ -884,7 +884,7 @@ fn with_three_shippers(scene: fn(Str)) {
     payer: Payer { party: :shipper, name: "Bolt Tools" },
   }
 
-  saved = json.encode([gone, lump(7, 14, "V1", 90)]).replace("2027-", "2024-")
+  saved = json.encode([gone, lump(7, 14, "V1", 90)])
   with_tool(() => {
     write_records("records", three_shippers())
     write_file("ledger", saved)
@@ -955,7 +955,7 @@ test "whatever refuses a full rebill refuses one visit's" with scenarios {
     ("records repeated", "INV-000006 is used twice"),
     ("records missing", "no such ledger"),
   )
-  records_json = json.encode(three_shippers()).replace("2027-", "2024-")
+  records_json = json.encode(three_shippers())
   with_three_shippers(saved => {
     write_file("backward", records_json.replace(`"left":"2024-03-17"`, `"left":"2024-03-11"`))
     write_file("future", records_json.replace("2024-03-31", "2999-03-31"))
@@ -1132,7 +1132,7 @@ test "a visit whose id was used before is held back, and the earlier invoices st
     itemized(1, 15, "V1", 9, 10),
     Document { ..itemized(2, 15, "V1", 11, 14), payer: blue_line },
   ]
-  saved = json.encode(history).replace("2027-", "2024-")
+  saved = json.encode(history)
   stderr = "rolled: V1 is held back: INV-000001 is dated before its booking and its gate-in, so its"
     + " id may have been used before\n"
   stdout = """
@@ -1207,7 +1207,7 @@ test "a cutoff that's announced after a container left doesn't undo its bill" wi
   late = SailingChange { ..change("late", 9, 17), cutoff: march(8) }
   with_tool(() => {
     write_records("records", taken_back([late, change("later", 16, 20)]))
-    write_file("ledger", json.encode([itemized(1, 28, "V1", 9, 14)]).replace("2027-", "2024-"))
+    write_file("ledger", json.encode([itemized(1, 28, "V1", 9, 14)]))
     expect run_command("rebill records ledger") == CommandResult {}
   })
 }

@@ -3,9 +3,9 @@ import ./samples { march }
 
 const sample = """
   \{"terms": 30,
-   "payments": [\{"id": "P1", "date": "2027-03-20", "amount": 210.00, "invoice": "INV-1",
+   "payments": [\{"id": "P1", "date": "2024-03-20", "amount": 210.00, "invoice": "INV-1",
                  "payer": \{"party": "shipper", "name": "Acme Tea"}}],
-   "refunds": [\{"id": "R1", "date": "2027-03-02", "amount": 5.00,
+   "refunds": [\{"id": "R1", "date": "2024-03-02", "amount": 5.00,
                 "payer": \{"party": "line", "name": "Blue Line"}}]}
   """
 
@@ -97,7 +97,7 @@ test "an entry that disagrees with the others or with the ledger is refused" {
     ("INV-1", "CN-1", "P1: the invoice that it names isn't in the ledger"),
     ("INV-1", "INV-2", "P1: the invoice that it names isn't its payer's"),
     ("INV-1", "INV-4", "P1: the invoice that it names isn't its payer's"),
-    ("2027-03-20", "2027-03-19", "P1: the invoice that it names is dated after it"),
+    ("2024-03-20", "2024-03-19", "P1: the invoice that it names is dated after it"),
   )
 
   expect verdict(sample.replace(right, wrong)) == message

@@ -1,4 +1,5 @@
-// Records for the tests to start from. A date is a day of March 2027.
+// Records for the tests to start from. A date is a day of March 2024, which is in the past on the
+// simulated machine, so the command can rebill them.
 import time { Date }
 import ./blame { Cause }
 import ./documents { Document, Line, Payer }
@@ -9,7 +10,7 @@ import ./tariff { MovePrices, Tariff, Tier }
 
 // Days past the 31st run on into the next months.
 pub fn march(day: Int) -> Date {
-  Date { year: 2027, month: 3, day: 1 }.plus_days(day - 1) else panic("tests use nearby days")
+  Date { year: 2024, month: 3, day: 1 }.plus_days(day - 1) else panic("tests use nearby days")
 }
 
 pub fn ruling(delay: Name, cause: Cause) -> Ruling { Ruling { delay, date: march(30), cause } }
