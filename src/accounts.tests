@@ -1,6 +1,6 @@
-import ./documents { Document, Line }
+import ./documents { Document }
 import ./records { Records }
-import ./samples { lump_invoice, march, on_schedule, payment, refund }
+import ./samples { invoice, lump_sum, march, on_schedule, payment, refund, storage_day }
 
 const nothing_paid = Payments { terms: 10, payments: [] }
 
@@ -14,45 +14,51 @@ fn statuses(take history: List<Document>, given: Records, paid: Payments = nothi
     .join(", ")
 }
 
-fn day_invoice(number: Name, date: Int, days: [Int]) -> Document {
-  Document {
-    ..lump_invoice(number, date, "V1", 0),
-    container: "MSKU1234565",
-    lines: days.map(day => Line { item: :storage(march(day)), price: 10 }),
-  }
-}
-
 test "a debt is current through its due date, and then overdue" {
   paid = Payments { ..nothing_paid, refunds: [refund("R", 5, 1)] }
   (as_of, status) = each((5, Status.current), (15, Status.current), (16, Status.overdue))
-  found = accounts(Ledger([lump_invoice("A", 5, "V9", 2)]), empty_yard(march(as_of)), paid)
+  found = accounts(
+    Ledger([invoice("A", [lump_sum(2)], day: 5, visit: "V9")]),
+    empty_yard(march(as_of)),
+    paid,
+  )
   expect found[0].rows.map(row => row.debt)
     == [Debt { open: 2, due: march(15), status }, Debt { open: 1, due: march(15), status }]
   expect found[0].total(status).cents == 300
 }
 
 test "only the invoice that a rebill would credit is queried, and not the rest of its visit" {
-  history = [day_invoice("A", 10, [8]), day_invoice("B", 10, [9, 11]), day_invoice("C", 10, [8])]
+  history = [
+    invoice("A", [storage_day(8)], day: 10),
+    invoice("B", [storage_day(9), storage_day(11)], day: 10),
+    invoice("C", [storage_day(8)], day: 10),
+  ]
   expect statuses(history, on_schedule()) == "A overdue, B queried, C queried"
 }
 
 test "a right invoice is queried if its visit is held back, even by a document after as_of" {
-  expect statuses([day_invoice("A", 10, [8])], on_schedule()) == "A overdue"
-  expect statuses([day_invoice("A", 10, [8]), day_invoice("B", 99, [9])], on_schedule())
-    == "A queried"
+  expect statuses([invoice("A", [storage_day(8)], day: 10)], on_schedule()) == "A overdue"
+  expect statuses(
+    [invoice("A", [storage_day(8)], day: 10), invoice("B", [storage_day(9)], day: 99)],
+    on_schedule(),
+  ) == "A queried"
 
   var unexplained = on_schedule()
   unexplained.visits[0].left = march(12)
-  expect statuses([day_invoice("A", 10, [8])], unexplained) == "A queried"
+  expect statuses([invoice("A", [storage_day(8)], day: 10)], unexplained) == "A queried"
 }
 
 test "a visit that's held back by another visit's invoice has its own queried" {
-  mistyped = Document { ..day_invoice("B", 10, [9]), visit: "Vl" }
-  expect statuses([day_invoice("A", 10, [8]), mistyped], on_schedule()) == "A queried, B overdue"
+  mistyped = Document { ..invoice("B", [storage_day(9)], day: 10), visit: "Vl" }
+  expect statuses([invoice("A", [storage_day(8)], day: 10), mistyped], on_schedule())
+    == "A queried, B overdue"
 }
 
 test "a queried invoice is settled in its turn, and a refund is never queried" {
-  history = [lump_invoice("A", 10, "V1", 5), lump_invoice("B", 11, "V9", 5)]
+  history = [
+    invoice("A", [lump_sum(5)], day: 10),
+    invoice("B", [lump_sum(5)], day: 11, visit: "V9"),
+  ]
   paid = Payments { terms: 10, payments: [payment("P", 12, 5)], refunds: [refund("A", 13, 1)] }
   expect statuses(history, on_schedule(), paid) == "B overdue, A overdue"
 }
@@ -73,9 +79,9 @@ fn books_of_many() -> Ledger {
     Payer { party: :terminal, name: "North Quay" },
   ]
 
-  var history: List<Document> = [lump_invoice("later", 32, "V9", 1)]
+  var history: List<Document> = [invoice("later", [lump_sum(1)], day: 32, visit: "V9")]
   for at, payer in listed {
-    history.push(Document { ..lump_invoice("{at}", 1, "V9", 1), payer })
+    history.push(invoice("{at}", [lump_sum(1)], day: 1, visit: "V9", payer: payer))
   }
 
   Ledger(history)
@@ -95,7 +101,7 @@ test "one company's accounts can be asked for, if it has any with entries" {
 }
 
 test "a payment is checked even if it's after as_of, and may come before its payer's first invoice" {
-  books = Ledger([lump_invoice("A", 40, "V9", 1)])
+  books = Ledger([invoice("A", [lump_sum(1)], day: 40, visit: "V9")])
   early = Payments { terms: 0, payments: [payment("P", 1, 3)] }
   expect accounts(books, empty_yard(march(31)), early)[0].credit.cents == 300
 
@@ -108,7 +114,10 @@ test "a payment is checked even if it's after as_of, and may come before its pay
 
 test "totals may be larger than any one amount can be" {
   most = Price.units(Int.max_value())
-  books = Ledger([lump_invoice("A", 1, "V9", most), lump_invoice("B", 1, "V9", most)])
+  books = Ledger([
+    invoice("A", [lump_sum(most)], day: 1, visit: "V9"),
+    invoice("B", [lump_sum(most)], day: 1, visit: "V9"),
+  ])
   owing = accounts(books, empty_yard(march(1)), nothing_paid)[0]
   expect owing.balance().text() == "184467440737095516.14" == owing.total(:current).text()
 
@@ -118,7 +127,7 @@ test "totals may be larger than any one amount can be" {
 
 test "a debt that's due after the calendar ends is current" {
   last = Date { year: 9999, month: 12, day: 31 }
-  books = Ledger([Document { ..lump_invoice("A", 1, "V9", 1), date: last }])
+  books = Ledger([Document { ..invoice("A", [lump_sum(1)], visit: "V9"), date: last }])
   expect accounts(books, empty_yard(last), nothing_paid)[0].rows[0].debt
     == Debt { open: 1, due: none, status: :current }
 }

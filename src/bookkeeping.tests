@@ -6,7 +6,7 @@ import ./ledger { Ledger }
 import ./money { Price }
 import ./payments { Payment, Payments, Refund }
 import ./records { Name, Records }
-import ./samples { acme, credit_note, lump_invoice, march, on_schedule, payment, refund }
+import ./samples { acme, credit_note, march, on_schedule, payment, refund }
 import ./yard { Yard }
 
 const last_day = 5
@@ -43,11 +43,10 @@ fn World.add(edit self, id: Name, step: Step) {
   if invoices.is_empty() and step is not :invoice(_, _, _, _, _) { return }
 
   match step {
-    :invoice(company, day, visit, first, second) => @books.post(Document {
-      ..lump_invoice(id, day, visit.name, 0),
-      payer: company.payer,
-      lines: [first, second].map(cents => Line { item: :move("M"), price: Price.units(cents) }),
-    })
+    :invoice(company, day, visit, first, second) => {
+      lines = [first, second].map(cents => Line { item: :move("M"), price: Price.units(cents) })
+      @books.post(samples.invoice(id, lines, day, visit.name, company.payer))
+    }
     :credit(pick, day, is_second_line) => {
       invoice = invoices[pick % invoices.size]
       lines = [invoice.lines[Int(is_second_line)]]

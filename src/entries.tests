@@ -1,4 +1,4 @@
-import ./samples { credit_note, lump_invoice, march, payment, refund }
+import ./samples { credit_note, invoice, lump_sum, march, payment, refund }
 
 fn listing(as_of: Int, history: [Document], paid: Payments) -> List<Text> {
   through(march(as_of), history, payments.invoices_in(history), paid)
@@ -9,9 +9,9 @@ const nothing_paid = Payments { terms: 30, payments: [] }
 
 test "entries are in date order, and on one day documents, payments and refunds are as listed" {
   history = [
-    lump_invoice("Z", 5, "V1", 1),
-    lump_invoice("Y", 5, "V1", 2),
-    lump_invoice("X", 4, "V1", 3),
+    invoice("Z", [lump_sum(1)], day: 5),
+    invoice("Y", [lump_sum(2)], day: 5),
+    invoice("X", [lump_sum(3)], day: 4),
   ]
   paid = Payments {
     terms: 30,
@@ -34,13 +34,13 @@ test "entries are in date order, and on one day documents, payments and refunds 
 }
 
 test "a credit note dated before its invoice takes that date, and is left out with it" {
-  invoice = lump_invoice("A", 9, "V1", 1)
-  history = [invoice, credit_note("B", 2, invoice)]
+  later = invoice("A", [lump_sum(1)], day: 9)
+  history = [later, credit_note("B", 2, later)]
   expect listing(9, history, nothing_paid) == ["9 A 100", "9 B -100"]
   expect listing(8, history, nothing_paid).is_empty()
 }
 
 test "the terminal has no entries" {
-  own = Document { ..lump_invoice("A", 1, "V1", 1), payer: Payer { party: :terminal, name: "T" } }
+  own = invoice("A", [lump_sum(1)], day: 1, payer: Payer { party: :terminal, name: "T" })
   expect listing(9, [own, credit_note("B", 2, own)], nothing_paid).is_empty()
 }

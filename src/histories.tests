@@ -114,14 +114,10 @@ test "whatever the ledger holds and however the ids were mixed up, nothing is bi
         number: Name = "X{at}"
         lump_sums[number] = items_of(visit)
         items: List<Item> = if form == :lump_sum { [:lump_sum(number)] } else { items_of(visit) }
+        lines = items.map(item => Line { item, price: 10 })
         books.post(Document {
-          kind: :invoice,
-          number,
-          date: march(entry.ship.scheduled()),
-          visit: visit.id,
+          ..samples.invoice(number, lines, entry.ship.scheduled(), visit.id),
           container: visit.container,
-          payer: Payer { party: :shipper, name: visit.shipper },
-          lines: items.map(item => Line { item, price: 10 }),
         })
       }
       :rebill(entries, free_days) => {

@@ -4,10 +4,11 @@ import server/scenarios {
 }
 import time { Date }
 import ./documents { Document, Line, Payer }
-import ./money { Price }
 import ./payments { Payment, Terms }
 import ./records { Hold, Name, Roll, Ruling, SailingChange, Visit }
-import ./samples { change, lump_invoice, march, on_schedule, payment, refund, ruling }
+import ./samples {
+  blue_line, change, invoice, lump_sum, march, on_schedule, payment, refund, ruling, storage_day,
+}
 import ./tariff { Tier }
 
 const example_records: [u8] = embed "../examples/records.json"
@@ -389,7 +390,7 @@ fn future_refusal(as_of: Str) -> CommandResult {
 }
 
 test "a mistyped year is refused, and the corrected records are then billed" with scenarios {
-  invoice = """
+  billed = """
     Invoice INV-000001 of 2024-03-31
     To Acme Tea (shipper), for MSKU1234565 (V1)
     storage 2024-03-09  10.00
@@ -408,9 +409,9 @@ test "a mistyped year is refused, and the corrected records are then billed" wit
     expect run_command("rebill mistyped ledger") == future_refusal("2204-03-31")
     expect scenarios.read_file("ledger") == "[]"
     expect run_command("rebill mistyped ledger --dry-run")
-      == CommandResult { stdout: invoice.replace("2024-03-31", "2204-03-31") }
+      == CommandResult { stdout: billed.replace("2024-03-31", "2204-03-31") }
     expect run_command("statement mistyped") == run_command("statement records")
-    expect run_command("rebill records ledger") == CommandResult { stdout: invoice }
+    expect run_command("rebill records ledger") == CommandResult { stdout: billed }
 
     // Now it would have issued nothing.
     expect run_command("rebill mistyped ledger") == future_refusal("2204-03-31")
@@ -474,31 +475,10 @@ fn behind_late_ship(as_of: Int) -> Records {
   given
 }
 
-const blue_line = Payer { party: :line, name: "Blue Line" }
-
-fn lump(serial: Int, day: Int, visit: Name, price: Price) -> Document {
-  containers = Map.of_pairs([
-    ("V1", "MSKU1234565"),
-    ("V2", "TCLU7654320"),
-    ("V3", "CAIU2223334"),
-    ("V4", "GESU5556667"),
-  ])
-
-  Document {
-    ..lump_invoice("INV-{serial.zero_pad(6)}", day, visit, price),
-    container: containers[visit],
-  }
-}
-
-// An invoice for these days of a stay that began on the 6th.
-fn itemized(serial: Int, day: Int, visit: Name, first: Int, last: Int) -> Document {
+// The lines for these days of a stay that began on the 6th, at the example's rates.
+fn storage_days(first: Int, last: Int) -> List<Line> {
   tariff = ready_on_the_6th().tariffs[0]
-  var lines = List<Line>()
-  for date in first..=last {
-    lines.push(Line { item: :storage(march(date)), price: tariff.daily_rate(date - 5) })
-  }
-
-  Document { ..lump(serial, day, visit, 0), lines }
+  List.filled_by(last - first + 1, at => storage_day(first + at, tariff.daily_rate(first + at - 5)))
 }
 
 // Adds what a rebill issues on the 31st.
@@ -531,7 +511,7 @@ test "a shipper that paid before the rebill is in credit, and the terminal has n
   given.visits[0].rolls = [Roll { id: "R", date: march(14), to: "B" }]
   given.visits[0].left = march(17)
   given.rulings.push(ruling("R", :terminal))
-  history = rebilled([lump(1, 17, "V1", 210)], given)
+  history = rebilled([invoice("INV-000001", [lump_sum(210)], day: 17)], given)
   paid = Payments { terms: 30, payments: [payment("P1", 20, 210, "INV-000001")] }
   stdout = """
     Account of Acme Tea (shipper) on 2024-04-10
@@ -560,7 +540,11 @@ test "a shipper that paid before the rebill is in credit, and the terminal has n
 }
 
 fn three_lump_sums_rebilled() -> List<Document> {
-  history = [lump(1, 11, "V2", 100), lump(2, 12, "V3", 40), lump(3, 14, "V1", 90)]
+  history = [
+    invoice("INV-000001", [lump_sum(100)], day: 11, visit: "V2"),
+    invoice("INV-000002", [lump_sum(40)], day: 12, visit: "V3"),
+    invoice("INV-000003", [lump_sum(90)], day: 14),
+  ]
   rebilled(history, behind_late_ship(31))
 }
 
@@ -593,7 +577,8 @@ test "what a credit note frees goes to its own visit, and then to the oldest inv
 }
 
 test "payments count in date order, and entries after as_of are left out" with scenarios {
-  history = three_lump_sums_rebilled() + [lump(9, 52, "V4", 75)]
+  history =
+    three_lump_sums_rebilled() + [invoice("INV-000009", [lump_sum(75)], day: 52, visit: "V4")]
   paid = Payments {
     terms: 30,
     payments: [
@@ -643,7 +628,7 @@ fn rolled_a_week(as_of: Int) -> Records {
 test "a refund of more than the credit is owed, and an appeal puts the line in credit"
     with scenarios {
   var given = Records { ..rolled_a_week(46), rulings: [ruling("R", :line)] }
-  var books = Ledger(rebilled([lump(1, 17, "V1", 210)], given))
+  var books = Ledger(rebilled([invoice("INV-000001", [lump_sum(210)], day: 17)], given))
   given.rulings.push(Ruling { delay: "R", date: march(45), cause: :shipper })
   _ = rebilling.rebill(edit books, Yard(given))
   given.as_of = march(61)
@@ -700,11 +685,11 @@ test "an invoice that a rebill would hold back or credit is queried, with exit c
     Visit { ..first, id: "V3", container: "CAIU2223334", rolls: [], left: march(10) },
   ]
   history = [
-    itemized(1, 9, "V3", 9, 9),
-    itemized(2, 10, "V2", 9, 10),
-    lump(3, 17, "V1", 210),
-    itemized(4, 17, "V2", 11, 12),
-    lump(5, 51, "V4", 75),
+    invoice("INV-000001", storage_days(9, 9), day: 9, visit: "V3"),
+    invoice("INV-000002", storage_days(9, 10), day: 10, visit: "V2"),
+    invoice("INV-000003", [lump_sum(210)], day: 17),
+    invoice("INV-000004", storage_days(11, 12), day: 17, visit: "V2"),
+    invoice("INV-000005", [lump_sum(75)], day: 51, visit: "V4"),
   ]
   paid = Payments { terms: 30, payments: [payment("P1", 25, 50, "INV-000003")] }
   stdout = """
@@ -732,7 +717,10 @@ const blue_shipper = Payer { party: :shipper, name: "Blue Line" }
 fn check_own_cargo(only: Payment, terms: Terms, options: Str, expected: CommandResult) {
   var given = behind_late_ship(31)
   given.visits[0].shipper = "Blue Line"
-  history = [lump(1, 11, "V2", 100), Document { ..lump(2, 14, "V1", 90), payer: blue_shipper }]
+  history = [
+    invoice("INV-000001", [lump_sum(100)], day: 11, visit: "V2"),
+    invoice("INV-000002", [lump_sum(90)], day: 14, payer: blue_shipper),
+  ]
   check_account(
     given,
     rebilled(history, given),
@@ -878,13 +866,9 @@ fn three_shippers() -> Records {
 
 // The ledger has lump sums for V1, and for V0, which isn't in the records.
 fn with_three_shippers(scene: fn(Str)) {
-  gone = Document {
-    ..lump_invoice("INV-000006", -8, "V0", 30),
-    container: "HLXU9998887",
-    payer: Payer { party: :shipper, name: "Bolt Tools" },
-  }
-
-  saved = json.encode([gone, lump(7, 14, "V1", 90)])
+  bolt = Payer { party: :shipper, name: "Bolt Tools" }
+  gone = invoice("INV-000006", [lump_sum(30)], day: -8, visit: "V0", payer: bolt)
+  saved = json.encode([gone, invoice("INV-000007", [lump_sum(90)], day: 14)])
   with_tool(() => {
     write_records("records", three_shippers())
     write_file("ledger", saved)
@@ -1129,8 +1113,8 @@ fn later_visit(id: Name) -> Records {
 test "a visit whose id was used before is held back, and the earlier invoices stand"
     with scenarios {
   history = [
-    itemized(1, 15, "V1", 9, 10),
-    Document { ..itemized(2, 15, "V1", 11, 14), payer: blue_line },
+    invoice("INV-000001", storage_days(9, 10), day: 15),
+    invoice("INV-000002", storage_days(11, 14), day: 15, payer: blue_line),
   ]
   saved = json.encode(history)
   stderr = "rolled: V1 is held back: INV-000001 is dated before its booking and its gate-in, so its"
@@ -1207,7 +1191,7 @@ test "a cutoff that's announced after a container left doesn't undo its bill" wi
   late = SailingChange { ..change("late", 9, 17), cutoff: march(8) }
   with_tool(() => {
     write_records("records", taken_back([late, change("later", 16, 20)]))
-    write_file("ledger", json.encode([itemized(1, 28, "V1", 9, 14)]))
+    write_file("ledger", json.encode([invoice("INV-000001", storage_days(9, 14), day: 28)]))
     expect run_command("rebill records ledger") == CommandResult {}
   })
 }

@@ -1,5 +1,4 @@
-import ./documents { Line }
-import ./samples { march }
+import ./samples { blue_line, credit_note, invoice, lump_sum }
 
 const sample = """
   \{"terms": 30,
@@ -10,22 +9,13 @@ const sample = """
   """
 
 fn history() -> List<Document> {
-  first = Document {
-    kind: :invoice,
-    number: "INV-1",
-    date: march(20),
-    visit: "V1",
-    container: "C",
-    payer: Payer { party: :shipper, name: "Acme Tea" },
-    lines: [Line { item: :lump_sum("Storage"), price: 210 }],
-  }
-
+  lines = [lump_sum(210)]
   [
-    first,
-    Document { ..first, kind: :credit_note, number: "CN-1", credits: "INV-1" },
-    Document { ..first, number: "INV-2", payer: Payer { party: :line, name: "Blue Line" } },
-    Document { ..first, number: "INV-3", payer: Payer { party: :terminal, name: "Blue Line" } },
-    Document { ..first, number: "INV-4", payer: Payer { party: :line, name: "Acme Tea" } },
+    invoice("INV-1", lines),
+    credit_note("CN-1", 20, invoice("INV-1", lines)),
+    invoice("INV-2", lines, payer: blue_line),
+    invoice("INV-3", lines, payer: Payer { party: :terminal, name: "Blue Line" }),
+    invoice("INV-4", lines, payer: Payer { party: :line, name: "Acme Tea" }),
   ]
 }
 

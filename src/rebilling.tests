@@ -1,8 +1,8 @@
 import ./blame { Cause, Party }
 import ./money { Money }
-import ./documents { Item, Line, Payer }
+import ./documents { Item, Line }
 import ./records { Move, Records, Roll, Visit }
-import ./samples { march, on_schedule, ruling }
+import ./samples { credit_note, invoice, lump_sum, march, on_schedule, ruling, storage_day }
 import ./statement { Statement }
 import ./stories { Story }
 
@@ -16,7 +16,7 @@ fn rolled_by(cause: Cause) -> Records {
 }
 
 fn summary(document: Document) -> Text {
-  credits = if document.credits is some(invoice) { " for {invoice}" } else { "" }
+  credits = if document.credits is some(number) { " for {number}" } else { "" }
   "{document.number}{credits} {document.payer.name} {document.total()}"
 }
 
@@ -69,24 +69,12 @@ test "an invoice isn't replaced just for how it writes the container's number" {
   expect issued(edit books, given).is_empty()
 }
 
-fn earlier_invoice(number: Name, line: Line) -> Document {
-  payer = Payer { party: :shipper, name: "Acme Tea" }
-  Document {
-    kind: :invoice,
-    number,
-    date: march(20),
-    visit: "V1",
-    container: "MSKU1234565",
-    payer,
-    lines: [line],
-  }
-}
-
 test "a lump sum is credited, and so is the second invoice for one day" {
-  day = Line { item: :storage(march(8)), price: 10 }
-  lump_sum = Line { item: :lump_sum("Storage"), price: 150 }
-  var books =
-    Ledger([earlier_invoice("A", day), earlier_invoice("B", day), earlier_invoice("C", lump_sum)])
+  var books = Ledger([
+    invoice("A", [storage_day(8)]),
+    invoice("B", [storage_day(8)]),
+    invoice("C", [lump_sum(150)]),
+  ])
   expect issued(edit books, on_schedule()) == [
     "CN-000001 for B Acme Tea 10.00",
     "CN-000002 for C Acme Tea 150.00",
@@ -121,25 +109,23 @@ fn elsewhere(visit: Name, other: Name, item: Item) -> HeldBack {
 }
 
 test "a lump sum under a mistyped id holds the visit back, unless it's from before the visit" {
-  lump_sum = Line { item: :lump_sum("Storage"), price: 30 }
+  line = lump_sum(30)
   (container, date, is_held) = each(
     ("MSKU1234565", 20, true),
     ("MSKU1234565", 1, true),
     ("MSKU1234565", 0, false),
     ("TGHU7654321", 20, false),
   )
-  var books = Ledger([
-    Document { ..earlier_invoice("A", lump_sum), visit: "Vl", container, date: march(date) },
-  ])
+  var books = Ledger([Document { ..invoice("A", [line], day: date), visit: "Vl", container }])
   run = rebill(edit books, Yard(on_schedule()))
-  expect run.held_back == if is_held { [elsewhere("V1", "Vl", lump_sum.item)] } else { [] }
+  expect run.held_back == if is_held { [elsewhere("V1", "Vl", line.item)] } else { [] }
   expect run.issued.is_empty() == is_held
 }
 
 test "another system's invoice isn't billed again for having spaces in the container's number" {
   item: Item = each(:storage(march(8)), :lump_sum("Storage"), :move("M"))
-  invoice = earlier_invoice("A", Line { item, price: 10 })
-  var books = Ledger([Document { ..invoice, visit: "4711", container: "MSKU 123456-5" }])
+  stray = invoice("A", [Line { item, price: 10 }])
+  var books = Ledger([Document { ..stray, visit: "4711", container: "MSKU 123456-5" }])
   var given = on_schedule()
   given.visits[0].moves = [Move { id: "M", date: march(10), kind: :load }]
   expect rebill(edit books, Yard(given)) == Run { held_back: [elsewhere("V1", "4711", item)] }
@@ -247,8 +233,7 @@ test "older records don't undo a later bill" {
 
 test "an invoice holds its visit back if it's dated before both the booking and the gate-in" {
   (booked, date, is_held) = each((1, 0, true), (1, 1, false), (5, 2, true), (5, 3, false))
-  invoice = earlier_invoice("A", Line { item: :lump_sum("Storage"), price: 30 })
-  var books = Ledger([Document { ..invoice, date: march(date) }]), given = on_schedule()
+  var books = Ledger([invoice("A", [lump_sum(30)], day: date)]), given = on_schedule()
   given.visits[0].booked = march(booked)
   run = rebill(edit books, Yard(given))
   expect run.held_back
@@ -257,18 +242,13 @@ test "an invoice holds its visit back if it's dated before both the booking and 
 }
 
 test "the first such invoice that still stands is named, and crediting them releases the visit" {
-  lump_sum = earlier_invoice("own", Line { item: :lump_sum("Storage"), price: 30 })
-  early = [("B", -3), ("A", -5)].map(((number, date)) => Document {
-    ..lump_sum,
-    number: "{number}",
-    date: march(date),
-  })
-
-  var books = Ledger([lump_sum] + early)
-  for invoice in early {
+  lines = [lump_sum(30)]
+  early = [invoice("B", lines, day: -3), invoice("A", lines, day: -5)]
+  var books = Ledger([invoice("own", lines)] + early)
+  for named in early {
     expect rebill(edit books, Yard(on_schedule()))
-      == Run { held_back: [HeldBack { visit: "V1", reason: :billed_earlier(invoice.number) }] }
-    books.post(samples.credit_note("for {invoice.number}", 0, invoice))
+      == Run { held_back: [HeldBack { visit: "V1", reason: :billed_earlier(named.number) }] }
+    books.post(credit_note("for {named.number}", 0, named))
   }
 
   expect issued(edit books, on_schedule())
@@ -313,7 +293,7 @@ test "a run for one visit reports just that visit, even if it's held back by way
 
 test "an id that isn't in the records is refused, even if the ledger has it" {
   id = each("V0", "v1", "")
-  history = [samples.lump_invoice("A", 20, "V0", 30)]
+  history = [invoice("A", [lump_sum(30)], visit: "V0")]
   var books = Ledger(history)
   expect rebill_visit(edit books, Yard(on_schedule()), id) fails NoVisit { .. }
   expect books.documents == history
@@ -325,8 +305,8 @@ fn held_alone(id: Name, other: Name, item: Item) -> Run {
 
 test "a visit waits for the credit note of another that has its days or its move" {
   item: Item = each(:storage(march(8)), :lump_sum("Storage"), :move("M"))
-  invoice = earlier_invoice("A", Line { item, price: 10 })
-  var books = Ledger([Document { ..invoice, visit: "V2" }]), given = on_schedule()
+  stray = invoice("A", [Line { item, price: 10 }])
+  var books = Ledger([Document { ..stray, visit: "V2" }]), given = on_schedule()
   given.visits.push(Visit { ..given.visits[0], id: "V2", container: "TGHU7654321" })
   given.visits[0].moves = [Move { id: "M", date: march(10), kind: :load }]
   expect rebill_visit(edit books, Yard(given), "V1") == held_alone("V1", "V2", item)
@@ -345,7 +325,7 @@ test "neither of two visits that swap their days can be rebilled alone" {
 
 test "nor can two whose lump sums hold each other back, but a full rebill does both" {
   item: Item = :lump_sum("Storage")
-  first = earlier_invoice("A", Line { item, price: 10 })
+  first = invoice("A", [Line { item, price: 10 }])
   var books = Ledger([first, Document { ..first, number: "B", visit: "V2" }])
   checked = Yard(week_by_week(["V1", "V2"]))
   expect rebill_visit(edit books, checked, "V1") == held_alone("V1", "V2", item)
@@ -362,7 +342,7 @@ test "nor can two whose lump sums hold each other back, but a full rebill does b
 fn billed_with_stray(line: Line, first: Records, edit second: Records) -> Ledger {
   var books = Ledger([])
   _ = issued(edit books, first)
-  books.post(Document { ..earlier_invoice("A", line), visit: "V2" })
+  books.post(Document { ..invoice("A", [line]), visit: "V2" })
   second.visits.push(Visit { ..on_schedule().visits[0], id: "V2", container: "TGHU7654321" })
   books
 }

@@ -67,27 +67,41 @@ pub fn on_schedule() -> Records {
 }
 
 pub const acme = Payer { party: :shipper, name: "Acme Tea" }
+pub const blue_line = Payer { party: :line, name: "Blue Line" }
 
-// Acme Tea's invoice for a lump sum.
-pub fn lump_invoice(number: Name, day: Int, visit: Name, price: Price) -> Document {
-  Document {
-    kind: :invoice,
-    number,
-    date: march(day),
-    visit,
-    container: "C-{visit}",
-    payer: acme,
-    lines: [Line { item: :lump_sum("Storage"), price }],
-  }
+table container_of(visit: Str) -> Text {
+  "V1" => "MSKU1234565"
+  "V2" => "TCLU7654320"
+  "V3" => "CAIU2223334"
+  "V4" => "GESU5556667"
+  else => "C-{visit}"
+}
+
+// It names the visit's own container. To mix them up, change the visit or the container afterward.
+pub fn invoice(
+  number: Name,
+  take lines: List<Line>,
+  day: Int = 20,
+  visit: Name = "V1",
+  payer: Payer = acme,
+) -> Document {
+  container = container_of(visit)
+  Document { kind: :invoice, number, date: march(day), visit, container, payer, lines }
+}
+
+pub fn lump_sum(price: Price) -> Line { Line { item: :lump_sum("Storage"), price } }
+
+pub fn storage_day(day: Int, price: Price = 10) -> Line {
+  Line { item: :storage(march(day)), price }
 }
 
 // It cancels the whole invoice.
-pub fn credit_note(number: Name, day: Int, invoice: Document) -> Document {
-  Document { ..invoice, kind: :credit_note, number, credits: invoice.number, date: march(day) }
+pub fn credit_note(number: Name, day: Int, credited: Document) -> Document {
+  Document { ..credited, kind: :credit_note, number, credits: credited.number, date: march(day) }
 }
 
-pub fn payment(id: Name, day: Int, amount: Amount, invoice: Name? = none) -> Payment {
-  Payment { id, date: march(day), amount, payer: acme, invoice }
+pub fn payment(id: Name, day: Int, amount: Amount, named: Name? = none) -> Payment {
+  Payment { id, date: march(day), amount, payer: acme, invoice: named }
 }
 
 pub fn refund(id: Name, day: Int, amount: Amount) -> Refund {

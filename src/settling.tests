@@ -1,7 +1,7 @@
 import ./documents { Document }
 import ./money { Money }
 import ./payments { Payment, Payments, Refund }
-import ./samples { credit_note, lump_invoice, march, payment, refund }
+import ./samples { credit_note, invoice, lump_sum, march, payment, refund }
 
 // Lists what's left open, and any credit.
 fn outcome(history: [Document], take paid: List<Payment>, take refunds: List<Refund> = []) -> Text {
@@ -18,7 +18,11 @@ fn outcome(history: [Document], take paid: List<Payment>, take refunds: List<Ref
 }
 
 fn three_invoices() -> List<Document> {
-  [lump_invoice("A", 1, "V1", 10), lump_invoice("B", 2, "V2", 10), lump_invoice("C", 3, "V2", 10)]
+  [
+    invoice("A", [lump_sum(10)], day: 1),
+    invoice("B", [lump_sum(10)], day: 2, visit: "V2"),
+    invoice("C", [lump_sum(10)], day: 3, visit: "V2"),
+  ]
 }
 
 test "a payment that names no invoice goes to the oldest, and the rest is credit" {
@@ -34,19 +38,19 @@ test "a payment goes to the invoice that it names, then to that visit, and then 
 }
 
 test "a paid invoice's credit note settles its replacement on that day, but not on the next" {
-  wrong = lump_invoice("B", 2, "V2", 10)
+  wrong = invoice("B", [lump_sum(10)], day: 2, visit: "V2")
   (day, expected) = each((9, "A 10.00"), (10, "C 10.00"))
   history = [
-    lump_invoice("A", 1, "V1", 10),
+    invoice("A", [lump_sum(10)], day: 1),
     wrong,
     credit_note("N", 9, wrong),
-    lump_invoice("C", day, "V2", 10),
+    invoice("C", [lump_sum(10)], day: day, visit: "V2"),
   ]
   expect outcome(history, [payment("P", 3, 10, "B")]) == expected
 }
 
 test "an excess waits until the day's other payments have reached their own invoices" {
-  history = three_invoices() + [lump_invoice("D", 4, "V2", 10)]
+  history = three_invoices() + [invoice("D", [lump_sum(10)], day: 4, visit: "V2")]
   expect outcome(history, [payment("P", 5, 5), payment("Q", 5, 10, "A")])
     == "B 5.00, C 10.00, D 10.00"
   expect outcome(history, [payment("P", 5, 15, "D"), payment("Q", 5, 10, "B")]) == "A 10.00, C 5.00"
@@ -61,19 +65,19 @@ test "loose money goes to refunds before invoices, but an excess goes to its vis
 }
 
 test "earlier credit settles later debts, and a later refund reopens nothing" {
-  history = [lump_invoice("A", 5, "V1", 10)]
+  history = [invoice("A", [lump_sum(10)], day: 5)]
   expect outcome(history, [payment("P", 1, 25)], [refund("R", 6, 10)]) == "credit 5.00"
   expect outcome(history, [payment("P", 1, 10)], [refund("R", 6, 10)]) == "R 10.00"
   expect outcome(history, [payment("P", 1, 10)], [refund("R", 5, 10)]) == "A 10.00"
 }
 
 test "a refund whose id is an invoice's number isn't taken for that invoice" {
-  history = [lump_invoice("A", 1, "V1", 10)]
+  history = [invoice("A", [lump_sum(10)], day: 1)]
   expect outcome(history, [payment("P", 3, 10, "A")], [refund("A", 2, 7)]) == "A 7.00"
 }
 
 test "a credit note with no lines changes nothing, whatever it names" {
-  invoice = lump_invoice("A", 1, "V1", 10)
-  note = Document { ..credit_note("N", 2, invoice), credits: each("A", "N", "missing"), lines: [] }
-  expect outcome([note, invoice], []) == "A 10.00"
+  only = invoice("A", [lump_sum(10)], day: 1)
+  note = Document { ..credit_note("N", 2, only), credits: each("A", "N", "missing"), lines: [] }
+  expect outcome([note, only], []) == "A 10.00"
 }
