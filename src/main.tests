@@ -3,18 +3,22 @@ import server/scenarios {
   CommandResult, check_all_or_nothing, check_concurrent, run_command, write_file,
 }
 import time { Date }
+import ./command_samples {
+  add_second_visit, behind_late_ship, held_over_cutoff, held_then_own_roll, ready_on_the_6th,
+  rolled_a_week, storage_days, taken_back, three_shippers,
+}
 import ./documents { Document, Line, Payer }
 import ./payments { Payment, Terms }
 import ./records { Hold, Name, Roll, Ruling, SailingChange, Visit }
 import ./samples {
   blue_line, change, invoice, lump_sum, march, on_schedule, payment, refund, ruling, storage_day,
 }
-import ./tariff { Tier }
 
 const example_records: [u8] = embed "../examples/records.json"
 const example_ledger: [u8] = embed "../examples/ledger.json"
 const example_payments: [u8] = embed "../examples/payments.json"
 
+// The machine has the example's files, and records in which the roll is ruled the shipper's.
 fn with_tool(scene: fn()) {
   scenarios.run(main, autostart: false, () => {
     write_file("records", example_records)
@@ -24,6 +28,20 @@ fn with_tool(scene: fn()) {
     scene()
   })
 }
+
+// The ledger has lump sums for V1, and for V0, which isn't in the records. The scene gets its text.
+fn with_three_shippers(scene: fn(Str)) {
+  bolt = Payer { party: :shipper, name: "Bolt Tools" }
+  gone = invoice("INV-000006", [lump_sum(30)], day: -8, visit: "V0", payer: bolt)
+  saved = json.encode([gone, invoice("INV-000007", [lump_sum(90)], day: 14)])
+  with_tool(() => {
+    write_records("records", three_shippers())
+    write_file("ledger", saved)
+    scene(saved)
+  })
+}
+
+fn write_records(path: Str, given: Records) { write_file(path, json.encode(given)) }
 
 fn refusal(message: Str) -> CommandResult {
   CommandResult { exit_code: 2, stderr: "rolled: {message}\n" }
@@ -213,41 +231,6 @@ test "whatever fails, the ledger is the old one or the new one" with scenarios {
   command = each("rebill records ledger", "rebill records ledger --visit V1")
   with_tool(() => check_all_or_nothing(command, reads: ["show ledger"]))
 }
-
-// It's in the yard with its papers on the 6th, and has the example's tariff.
-fn ready_on_the_6th() -> Records {
-  var given = on_schedule()
-  given.tariffs[0].free_days = 3
-  given.tariffs[0].scale = [
-    Tier { from_day: 1, rate: 10 },
-    Tier { from_day: 4, rate: 20 },
-    Tier { from_day: 7, rate: 40 },
-  ]
-  given.visits[0].gate_in = march(6)
-  given.visits[0].ready = march(6)
-  given
-}
-
-// The hold H covers the cutoff on the 8th, and has no ruling yet. Then the ship is a week late.
-fn held_over_cutoff() -> Records {
-  var given = ready_on_the_6th()
-  given.sailings[0].changes = [SailingChange { ..change("late", 9, 17), cutoff: march(8) }]
-  given.visits[0].holds = [Hold { id: "H", placed: march(8), released: march(9) }]
-  given.visits[0].left = march(17)
-  given.rulings = [ruling("late", :line)]
-  given
-}
-
-// After that, the shipper asks for the next week's ship.
-fn held_then_own_roll() -> Records {
-  var given = held_over_cutoff()
-  given.visits[0].rolls = [Roll { id: "R", date: march(17), to: "C" }]
-  given.visits[0].left = march(24)
-  given.rulings.push(ruling("R", :shipper))
-  given
-}
-
-fn write_records(path: Str, given: Records) { write_file(path, json.encode(given)) }
 
 const statement_through_late_ship = """
   V1: MSKU1234565, shipped by Acme Tea with Blue Line
@@ -466,21 +449,6 @@ test "a document that was dated years ahead is kept, and holds back only its own
   })
 }
 
-// The ship is four days late, which is the line's fault.
-fn behind_late_ship(as_of: Int) -> Records {
-  var given = Records { ..ready_on_the_6th(), as_of: march(as_of) }
-  given.sailings[0].changes = [SailingChange { ..change("late", 9, 14), cutoff: march(8) }]
-  given.visits[0].left = march(14)
-  given.rulings = [ruling("late", :line)]
-  given
-}
-
-// The lines for these days of a stay that began on the 6th, at the example's rates.
-fn storage_days(first: Int, last: Int) -> List<Line> {
-  tariff = ready_on_the_6th().tariffs[0]
-  List.filled_by(last - first + 1, at => storage_day(first + at, tariff.daily_rate(first + at - 5)))
-}
-
 // Adds what a rebill issues on the 31st.
 fn rebilled(take history: List<Document>, given: Records) -> List<Document> {
   var books = Ledger(history)
@@ -615,14 +583,6 @@ test "payments count in date order, and entries after as_of are left out" with s
 
     """
   check_account(behind_late_ship(51), history, paid, "", CommandResult { stdout })
-}
-
-// It's rolled from the 10th to the 17th, and there's no ruling yet.
-fn rolled_a_week(as_of: Int) -> Records {
-  var given = Records { ..ready_on_the_6th(), as_of: march(as_of) }
-  given.visits[0].rolls = [Roll { id: "R", date: march(10), to: "B" }]
-  given.visits[0].left = march(17)
-  given
 }
 
 test "a refund of more than the credit is owed, and an appeal puts the line in credit"
@@ -834,48 +794,6 @@ test "an account takes any as_of, even one whose debts fall due after the calend
   })
 }
 
-// V2 left on time, V1 was behind the late ship, and V3's roll has no ruling.
-fn three_shippers() -> Records {
-  var given = behind_late_ship(31)
-  given.rulings[0].date = march(28)
-  bolt = Visit {
-    ..given.visits[0],
-    id: "V2",
-    container: "TGHU7654320",
-    shipper: "Bolt Tools",
-    sailing: "B",
-    booked: march(5),
-    gate_in: march(12),
-    ready: march(12),
-    left: march(17),
-  }
-
-  cedar = Visit {
-    ..bolt,
-    id: "V3",
-    container: "CMAU1112223",
-    shipper: "Cedar Mills",
-    gate_in: march(13),
-    ready: march(13),
-    left: march(24),
-    rolls: [Roll { id: "roll-3", date: march(16), to: "C" }],
-  }
-
-  Records { ..given, visits: [bolt, given.visits[0], cedar] }
-}
-
-// The ledger has lump sums for V1, and for V0, which isn't in the records.
-fn with_three_shippers(scene: fn(Str)) {
-  bolt = Payer { party: :shipper, name: "Bolt Tools" }
-  gone = invoice("INV-000006", [lump_sum(30)], day: -8, visit: "V0", payer: bolt)
-  saved = json.encode([gone, invoice("INV-000007", [lump_sum(90)], day: 14)])
-  with_tool(() => {
-    write_records("records", three_shippers())
-    write_file("ledger", saved)
-    scene(saved)
-  })
-}
-
 test "a rebill of one visit issues and reports only that visit, and a full one does the rest"
     with scenarios {
   first = """
@@ -973,18 +891,6 @@ test "runs for two visits at once keep each other's documents and numbers" with 
       reads: ["show ledger"],
     )
   )
-}
-
-// Adds Zed Rice's visit V2, which is like V1 but for its rolls and holds.
-fn add_second_visit(edit given: Records, take rolls: List<Roll>, take holds: List<Hold> = []) {
-  given.visits.push(Visit {
-    ..given.visits[0],
-    id: "V2",
-    container: "TGHU7654321",
-    shipper: "Zed Rice",
-    rolls,
-    holds,
-  })
 }
 
 test "a line pays for the wait for its overdue ship, though it announces the delay after the roll"
@@ -1136,16 +1042,6 @@ test "a visit whose id was used before is held back, and the earlier invoices st
     expect scenarios.read_file("ledger") == saved
     expect run_command("rebill renamed ledger") == CommandResult { stdout }
   })
-}
-
-// It's held for its shipper's fault from the 7th, and taken back on the 14th.
-fn taken_back(take changes: List<SailingChange>) -> Records {
-  var given = ready_on_the_6th()
-  given.sailings[0].changes = changes
-  given.visits[0].left = march(14)
-  given.visits[0].holds = [Hold { id: "H1", placed: march(7), released: march(14) }]
-  given.rulings = [ruling("late", :line), ruling("H1", :shipper)]
-  given
 }
 
 test "for a cutoff after it left, a container is only ready if it was by the day that it left"
