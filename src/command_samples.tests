@@ -1,6 +1,6 @@
 // The records that the tests of several commands share. They all have the example's tariff.
 import ./documents { Line }
-import ./records { Hold, Records, Roll, SailingChange, Visit }
+import ./records { Hold, Name, Records, Roll, SailingChange, Visit }
 import ./samples { change, march, on_schedule, ruling, storage_day }
 import ./tariff { Tier }
 
@@ -37,10 +37,15 @@ pub fn add_second_visit(edit given: Records, take rolls: List<Roll>, take holds:
   })
 }
 
+// A change to the first ship's departure, which leaves its cutoff on the 8th.
+pub fn slip(id: Name, announced: Int, departs: Int) -> SailingChange {
+  SailingChange { ..change(id, announced, departs), cutoff: march(8) }
+}
+
 // The ship is four days late, which is the line's fault.
 pub fn behind_late_ship(as_of: Int) -> Records {
   var given = Records { ..ready_on_the_6th(), as_of: march(as_of) }
-  given.sailings[0].changes = [SailingChange { ..change("late", 9, 14), cutoff: march(8) }]
+  given.sailings[0].changes = [slip("late", 9, 14)]
   given.visits[0].left = march(14)
   given.rulings = [ruling("late", :line)]
   given
@@ -57,7 +62,7 @@ pub fn rolled_a_week(as_of: Int) -> Records {
 // The hold H covers the cutoff on the 8th, and has no ruling yet. Then the ship is a week late.
 pub fn held_over_cutoff() -> Records {
   var given = ready_on_the_6th()
-  given.sailings[0].changes = [SailingChange { ..change("late", 9, 17), cutoff: march(8) }]
+  given.sailings[0].changes = [slip("late", 9, 17)]
   given.visits[0].holds = [Hold { id: "H", placed: march(8), released: march(9) }]
   given.visits[0].left = march(17)
   given.rulings = [ruling("late", :line)]

@@ -3,10 +3,11 @@ import json
 import time { Date }
 import server/scenarios { CommandResult, run_command, write_file }
 import ./command_samples {
-  add_second_visit, held_then_own_roll, ready_on_the_6th, storage_days, taken_back,
+  add_second_visit, held_then_own_roll, ready_on_the_6th, slip, storage_days, taken_back,
 }
+import ./documents { Document, Payer }
 import ./main { example_ledger, example_records, refusal, with_tool, write_records }
-import ./records { Name, Records, Roll, Ruling, SailingChange, Visit }
+import ./records { Move, Name, Records, Roll, Ruling, Visit }
 import ./samples { blue_line, change, invoice, march, ruling }
 
 const example_documents = """
@@ -222,11 +223,61 @@ test "a hold with no ruling costs no relief, until a rebill after it's ruled the
 }
 
 test "a cutoff that's announced after a container left doesn't undo its bill" with scenarios {
-  late = SailingChange { ..change("late", 9, 17), cutoff: march(8) }
+  late = slip("late", 9, 17)
   with_tool(() => {
     write_records("records", taken_back([late, change("later", 16, 20)]))
     write_file("ledger", json.encode([invoice("INV-000001", storage_days(9, 14), day: 28)]))
     expect run_command("rebill records ledger") == CommandResult {}
+  })
+}
+
+test "an invoice for another container is replaced, and one that's only spelled differently stands"
+    with scenarios {
+  var given = ready_on_the_6th()
+  add_second_visit(edit given, [])
+  given.visits[1].moves = [Move { id: "M1", date: march(10), kind: :load }]
+  zed = Payer { party: :shipper, name: "Zed Rice" }
+  history = [
+    Document { ..invoice("INV-000041", storage_days(9, 10), day: 11), container: "msku 123456-5" },
+    Document {
+      ..invoice("2024/77", storage_days(9, 10), day: 11, visit: "V2", payer: zed),
+      container: "TGHU7654312",
+    },
+  ]
+  stdout = """
+    Credit note CN-000001 of 2024-03-31, against 2024/77
+    To Zed Rice (shipper), for TGHU7654312 (V2)
+    storage 2024-03-09  10.00
+    storage 2024-03-10  10.00
+    total credited      20.00
+
+    Invoice INV-000042 of 2024-03-31
+    To Zed Rice (shipper), for TGHU7654321 (V2)
+    storage 2024-03-09   10.00
+    storage 2024-03-10   10.00
+    move M1             120.00
+    total due           140.00
+
+    """
+  earlier = """
+    Invoice INV-000041 of 2024-03-11
+    To Acme Tea (shipper), for msku 123456-5 (V1)
+    storage 2024-03-09  10.00
+    storage 2024-03-10  10.00
+    total due           20.00
+
+    Invoice 2024/77 of 2024-03-11
+    To Zed Rice (shipper), for TGHU7654312 (V2)
+    storage 2024-03-09  10.00
+    storage 2024-03-10  10.00
+    total due           20.00
+
+    """
+  with_tool(() => {
+    write_records("records", given)
+    write_file("ledger", json.encode(history))
+    expect run_command("rebill records ledger") == CommandResult { stdout }
+    expect run_command("show ledger") == CommandResult { stdout: "{earlier}\n{stdout}" }
   })
 }
 

@@ -1,11 +1,13 @@
 // Runs `statement` on the simulated machine that main.tests sets up.
 import server/scenarios { CommandResult, run_command, write_file }
 import ./command_samples {
-  add_second_visit, held_over_cutoff, held_then_own_roll, ready_on_the_6th, taken_back,
+  add_second_visit, held_over_cutoff, held_then_own_roll, ready_on_the_6th, rolled_a_week, slip,
+  taken_back,
 }
 import ./main { example_records, refusal, with_tool, write_records }
-import ./records { Hold, Roll, SailingChange }
+import ./records { Hold, Move, Records, Roll, Ruling }
 import ./samples { change, march, ruling }
+import ./tariff { Tariff, Tier }
 
 const statement_through_late_ship = """
   V1: MSKU1234565, shipped by Acme Tea with Blue Line
@@ -24,6 +26,13 @@ const statement_through_late_ship = """
   2024-03-17  day 12  line     40.00          late
 
   """
+
+fn check_statement(given: Records, stdout: Str) {
+  with_tool(() => {
+    write_records("records", given)
+    expect run_command("statement records") == CommandResult { stdout }
+  })
+}
 
 // What it prints, and what it refuses
 
@@ -82,6 +91,137 @@ test "records that can't be used are refused, with exit code 2" with scenarios {
   })
 }
 
+test "a visit with an unexplained day is held back for that, ahead of a ship that's unknown"
+    with scenarios {
+  var given = ready_on_the_6th()
+  given.visits[0].left = march(25)
+  given.visits[0].rolls = [
+    Roll { id: "R1", date: march(10) },
+    Roll { id: "R2", date: march(11), to: "C" },
+  ]
+  given.rulings = [ruling("R1", :line), ruling("R2", :shipper)]
+  with_tool(() => {
+    write_records("records", given)
+    expect run_command("statement records") == CommandResult {
+      exit_code: 1,
+      stderr: "rolled: V1 is held back: no delay explains why it was still in the yard on 2024-03-25\n",
+    }
+  })
+}
+
+// Tariffs, moves and the precedence table
+
+test "each visit has the tariff of its gate-in, and one that's still there is billed through as_of"
+    with scenarios {
+  var given = ready_on_the_6th()
+  given.as_of = march(13)
+  given.tariffs.push(Tariff {
+    ..given.tariffs[0],
+    from: march(8),
+    free_days: 1,
+    scale: [Tier { from_day: 1, rate: 25.50 }],
+  })
+
+  add_second_visit(edit given, [])
+  given.visits[1].gate_in = march(8)
+  given.visits[1].ready = march(8)
+  given.visits[0].left = none
+  given.visits[0].rolls = [Roll { id: "R", date: march(10) }]
+  given.rulings = [Ruling { delay: "R", date: march(12), cause: :line }]
+  stdout = """
+    V1: MSKU1234565, shipped by Acme Tea with Blue Line
+    date        item   payer    price  relief  delay
+    2024-03-06  day 1  free      0.00
+    2024-03-07  day 2  free      0.00
+    2024-03-08  day 3  free      0.00
+    2024-03-09  day 4  shipper  10.00
+    2024-03-10  day 5  shipper  10.00
+    2024-03-11  day 6  line     10.00          R
+    2024-03-12  day 7  line     20.00          R
+    2024-03-13  day 8  line     20.00          R
+
+    V2: TGHU7654321, shipped by Zed Rice with Blue Line
+    date        item   payer    price  relief  delay
+    2024-03-08  day 1  free      0.00
+    2024-03-09  day 2  shipper  25.50
+    2024-03-10  day 3  shipper  25.50
+
+    """
+  check_statement(given, stdout)
+}
+
+test "moves are listed by date, and an extra one goes with its delay or else its day"
+    with scenarios {
+  var given = Records { ..rolled_a_week(31), rulings: [ruling("R", :line), ruling("H", :nobody)] }
+  given.visits[0].holds = [Hold { id: "H", placed: march(7), released: march(7) }]
+  given.visits[0].moves = [
+    Move { id: "M6", date: march(17), kind: :load },
+    Move { id: "M1", date: march(6), kind: :receive },
+    Move { id: "M2", date: march(7), kind: :inspect, delay: "H" },
+    Move { id: "M3", date: march(8), kind: :shift, delay: "R" },
+    Move { id: "M4", date: march(10), kind: :load },
+    Move { id: "M5", date: march(12), kind: :shift },
+  ]
+  stdout = """
+    V1: MSKU1234565, shipped by Acme Tea with Blue Line
+    date        item        payer     price  relief  delay
+    2024-03-06  day 1       free       0.00
+    2024-03-07  day 2       free       0.00
+    2024-03-08  day 3       free       0.00
+    2024-03-09  day 4       shipper   10.00
+    2024-03-10  day 5       shipper   10.00
+    2024-03-11  day 6       line      10.00          R
+    2024-03-12  day 7       line      20.00          R
+    2024-03-13  day 8       line      20.00          R
+    2024-03-14  day 9       line      20.00          R
+    2024-03-15  day 10      line      40.00          R
+    2024-03-16  day 11      line      40.00          R
+    2024-03-17  day 12      line      40.00          R
+    2024-03-06  receive M1  shipper   50.00
+    2024-03-07  inspect M2  waived    90.00          H
+    2024-03-08  shift M3    line      35.00          R
+    2024-03-10  load M4     shipper  120.00
+    2024-03-12  shift M5    line      35.00          R
+    2024-03-17  load M6     line     120.00          R
+
+    """
+  check_statement(given, stdout)
+}
+
+test "the terminal's own precedence table divides the delays that overlap" with scenarios {
+  var given = Records { ..rolled_a_week(31), precedence: [:nobody, :line, :terminal, :shipper] }
+  given.visits[0].ready = march(9)
+  given.visits[0].holds = [
+    Hold { id: "H1", placed: march(11), released: march(12) },
+    Hold { id: "H2", placed: march(13), released: march(14) },
+    Hold { id: "H3", placed: march(14), released: march(15) },
+  ]
+  given.rulings = [
+    ruling("R", :terminal),
+    ruling("H1", :shipper),
+    ruling("H2", :nobody),
+    ruling("H3", :line),
+  ]
+  stdout = """
+    V1: MSKU1234565, shipped by Acme Tea with Blue Line
+    date        item    payer     price  relief  delay
+    2024-03-06  day 1   free       0.00
+    2024-03-07  day 2   free       0.00
+    2024-03-08  day 3   free       0.00
+    2024-03-09  day 4   shipper   10.00
+    2024-03-10  day 5   shipper   10.00
+    2024-03-11  day 6   terminal  10.00          R
+    2024-03-12  day 7   terminal  20.00          R
+    2024-03-13  day 8   waived    20.00          H2
+    2024-03-14  day 9   waived    20.00          H2
+    2024-03-15  day 10  line      40.00          H3
+    2024-03-16  day 11  terminal  40.00          R
+    2024-03-17  day 12  terminal  40.00          R
+
+    """
+  check_statement(given, stdout)
+}
+
 // Being ready on time
 
 test "somebody else's hold over the cutoff doesn't cost a shipper its relief" with scenarios {
@@ -97,11 +237,7 @@ test "somebody else's hold over the cutoff doesn't cost a shipper its relief" wi
     2024-03-24  day 19  shipper  40.00          R
 
     """
-  with_tool(() => {
-    write_records("records", given)
-    expect run_command("statement records")
-      == CommandResult { stdout: statement_through_late_ship + own_days }
-  })
+  check_statement(given, statement_through_late_ship + own_days)
 }
 
 test "a shipper's own hold over the cutoff does" with scenarios {
@@ -117,11 +253,7 @@ test "a shipper's own hold over the cutoff does" with scenarios {
     2024-03-24  day 19  shipper  40.00          R
 
     """
-  with_tool(() => {
-    write_records("records", given)
-    expect run_command("statement records")
-      == CommandResult { stdout: statement_through_late_ship + own_days }
-  })
+  check_statement(given, statement_through_late_ship + own_days)
 }
 
 test "after an inspection over the cutoff, a shipper's hold takes no day of the ship's delay"
@@ -129,10 +261,7 @@ test "after an inspection over the cutoff, a shipper's hold takes no day of the 
   var given = held_over_cutoff()
   given.visits[0].holds.push(Hold { id: "H2", placed: march(12), released: march(14) })
   given.rulings += [ruling("H", :nobody), ruling("H2", :shipper)]
-  with_tool(() => {
-    write_records("records", given)
-    expect run_command("statement records") == CommandResult { stdout: statement_through_late_ship }
-  })
+  check_statement(given, statement_through_late_ship)
 }
 
 test "for a cutoff after it left, a container is only ready if it was by the day that it left"
@@ -168,10 +297,7 @@ test "for a cutoff after it left, a container is only ready if it was by the day
     2024-03-14  day 9  line     20.00          late
 
     """
-  with_tool(() => {
-    write_records("records", given)
-    expect run_command("statement records") == CommandResult { stdout }
-  })
+  check_statement(given, stdout)
 }
 
 // Late ships
@@ -179,9 +305,7 @@ test "for a cutoff after it left, a container is only ready if it was by the day
 test "a line pays for the wait for its overdue ship, though it announces the delay after the roll"
     with scenarios {
   var given = ready_on_the_6th()
-  given.sailings[0].changes = [
-    SailingChange { ..change("late", each(15, 16, 31), 25), cutoff: march(8) },
-  ]
+  given.sailings[0].changes = [slip("late", each(15, 16, 31), 25)]
   given.visits[0].left = march(17)
   given.visits[0].rolls = [Roll { id: "R1", date: march(15), to: "B" }]
 
@@ -205,9 +329,56 @@ test "a line pays for the wait for its overdue ship, though it announces the del
     2024-03-17  day 12  shipper  40.00          R2
 
     """
-  with_tool(() => {
-    write_records("records", given)
-    expect run_command("statement records")
-      == CommandResult { stdout: "{statement_through_late_ship}\n{second}" }
-  })
+  check_statement(given, "{statement_through_late_ship}\n{second}")
+}
+
+test "a step of that delay doesn't count if it replaces a departure after the roll" with scenarios {
+  var given = ready_on_the_6th()
+  given.sailings[0].changes = [slip("first", 16, 16), slip("second", 17, 25)]
+  given.visits[0].left = march(17)
+  given.visits[0].rolls = [Roll { id: "R", date: march(15), to: "B" }]
+  given.rulings = [ruling("first", :line), ruling("second", :line), ruling("R", :shipper)]
+  stdout = """
+    V1: MSKU1234565, shipped by Acme Tea with Blue Line
+    date        item    payer    price  relief  delay
+    2024-03-06  day 1   free      0.00
+    2024-03-07  day 2   free      0.00
+    2024-03-08  day 3   free      0.00
+    2024-03-09  day 4   shipper  10.00
+    2024-03-10  day 5   shipper  10.00
+    2024-03-11  day 6   line     10.00          first
+    2024-03-12  day 7   line     20.00          first
+    2024-03-13  day 8   line     20.00          first
+    2024-03-14  day 9   line     20.00          first
+    2024-03-15  day 10  line     40.00          first
+    2024-03-16  day 11  line     40.00          first
+    2024-03-17  day 12  shipper  40.00   30.00  R
+
+    """
+  check_statement(given, stdout)
+}
+
+test "a ship that makes up time shortens its delay, and a later delay has those days"
+    with scenarios {
+  var given = ready_on_the_6th()
+  given.sailings[0].changes = [slip("late", 9, 17), slip("sooner", 11, 13), slip("crane", 13, 16)]
+  given.visits[0].left = march(16)
+  given.rulings = [ruling("late", :line), ruling("crane", :terminal)]
+  stdout = """
+    V1: MSKU1234565, shipped by Acme Tea with Blue Line
+    date        item    payer     price  relief  delay
+    2024-03-06  day 1   free       0.00
+    2024-03-07  day 2   free       0.00
+    2024-03-08  day 3   free       0.00
+    2024-03-09  day 4   shipper   10.00
+    2024-03-10  day 5   shipper   10.00
+    2024-03-11  day 6   line      10.00          late
+    2024-03-12  day 7   line      20.00          late
+    2024-03-13  day 8   line      20.00          late
+    2024-03-14  day 9   terminal  20.00          crane
+    2024-03-15  day 10  terminal  40.00          crane
+    2024-03-16  day 11  terminal  40.00          crane
+
+    """
+  check_statement(given, stdout)
 }
