@@ -3,9 +3,9 @@ import ./blame { Cause, Party }
 import ./money { Money }
 import ./records { Hold, Move, Name, Records, Roll, Ruling, Sailing, SailingChange }
 import ./samples { change, march, on_schedule, ruling }
+import ./statement_model as model
 import ./storage { Outcome }
 import ./stories { Few, Fortnight, Ship, ShipCause, Story }
-import ./tariff { Tariff }
 
 fn statement_of(given: Records, at: Int = 0) -> Statement {
   checked = Yard(given)
@@ -289,7 +289,7 @@ test "a ready shipper pays no more if its ship slips, whatever happened before" 
     left = visit.left else continue
     is_last_news = given.sailings[sailing_at].changes.all(each => each.announced <= left)
     if story.shipments[at].overstays or not is_last_news { continue }
-    if not notices(given, visit).any(notice => notice.was_ready) { continue }
+    if not model.promises(given, visit).any(promise => promise.was_ready) { continue }
 
     on_time = shipper_total(given, at) catch _ { continue }
     day = day_of(left)
@@ -313,7 +313,7 @@ fn missed_no_cutoff(given: Records, visit: Visit) -> Bool {
     taken_off = visit.rolls.get(at)?.date
     sailing = given.sailings.first_where(each => each.id == ship) else continue
     for cutoff in [sailing.cutoff] + sailing.changes.map(each => each.cutoff) {
-      if cutoff < (taken_off else march(999)) and not met_cutoff(given, visit, cutoff) {
+      if cutoff < (taken_off else march(999)) and not model.met_cutoff(given, visit, cutoff) {
         return false
       }
     }
@@ -325,8 +325,8 @@ fn missed_no_cutoff(given: Records, visit: Visit) -> Bool {
 // Where a visit would be held back for two rolls, this gives them one cause, as a clerk could.
 fn with_agreeing_rolls(take given: Records) -> Records {
   for visit in copy given.visits {
-    while model_unknown_offer(given, visit) is some((first, later)) {
-      cause = ruled(given, first)
+    while model.unknown_offer(given, visit) is some((first, later)) {
+      cause = model.ruled(given, first)
       for edit each_ruling in given.rulings {
         if each_ruling.delay == later { each_ruling.cause = cause }
       }
@@ -352,7 +352,7 @@ test "a shipper that missed no cutoff and asked for no roll pays for no extra da
   given = Records { ..with_agreeing_rolls(story.records()), precedence: blame.default_precedence }
   for at, visit in given.visits {
     is_at_fault = story.shipments[at].overstays
-      or visit.rolls.any(roll => ruled(given, roll.id) == :shipper)
+      or visit.rolls.any(roll => model.ruled(given, roll.id) == :shipper)
       or not missed_no_cutoff(given, visit)
     if is_at_fault { continue }
 
@@ -525,215 +525,16 @@ test "a ship that a container is given after it left changes nobody's bill" (
   }
 }
 
-// The rest of this file is a slow model. It reads the records afresh for each day, and calls none
-// of the library.
-
-// Something that set the day on which the container was due to leave, or none if it had no ship.
-data Notice { id: Text, date: Date, due: Date?, was_ready: Bool }
-
-fn met_cutoff(given: Records, visit: Visit, cutoff: Date) -> Bool {
-  if visit.left is some(left) and left < cutoff { return met_cutoff(given, visit, left) }
-  visit.gate_in <= cutoff
-    and (visit.ready is some(ready) and ready <= cutoff)
-    and visit.holds
-      .filter(hold => ruled(given, hold.id) == :shipper)
-      .all(hold => hold.placed > cutoff or (hold.released else march(999)) <= cutoff)
-}
-
-// The first notice is the booking. A story lists its rolls in order of date.
-fn notices(given: Records, visit: Visit) -> List<Notice> {
-  bookings = [Roll { id: "booking", date: visit.booked, to: visit.sailing }] + visit.rolls
-
-  // `undecided` is the first notice since the container last had a cutoff that it was held to.
-  var found = List<Notice>(), was_ready = false, undecided = 0, was_held_to_cutoff = false
-  for at, booking in bookings {
-    if was_held_to_cutoff { undecided = found.size + 1 }
-    was_held_to_cutoff = false
-    sailing = given.sailings.first_where(sailing => sailing.id == booking.to) else {
-      found.push(Notice { id: booking.id, date: booking.date, due: none, was_ready })
-      continue
-    }
-
-    var due = sailing.departs, cutoff = sailing.cutoff, later = List<SailingChange>()
-    in_order = sailing.changes.sorted_by(c => c.announced)
-    for number, each_change in in_order {
-      replaced = if number == 0 { sailing.departs } else { in_order[number - 1].departs }
-      if each_change.announced < booking.date {
-        due = each_change.departs
-        cutoff = each_change.cutoff
-      } else if bookings[at + 1..].all(next => each_change.announced <= next.date) {
-        later.push(each_change)
-      } else if replaced < bookings[at + 1].date {
-        later.push(SailingChange { ..each_change, announced: bookings[at + 1].date })
-      }
-    }
-
-    if due < booking.date { due = booking.date }
-    found.push(Notice { id: booking.id, date: booking.date, due, was_ready })
-    left = visit.left else march(999)
-    counted = later.filter(c => not (c.cutoff > left and c.announced > left))
-    if met_cutoff(given, visit, cutoff) or counted.any(c => met_cutoff(given, visit, c.cutoff)) {
-      was_ready = true
-    }
-
-    for c in later {
-      found.push(Notice { id: c.id, date: c.announced, due: c.departs, was_ready })
-    }
-
-    if was_ready {
-      for edit notice in found[undecided..] { notice.was_ready = true }
-    }
-
-    was_held_to_cutoff = bookings.get(at + 1) is some(next)
-      and (ruled(given, next.id) == :shipper
-        or (cutoff < next.date and later.all(c => c.cutoff < next.date)))
-  }
-
-  found
-}
-
-fn ruled(given: Records, id: Str) -> Cause {
-  given.rulings.first_where(each_ruling => each_ruling.delay == id)?.cause
-    else panic("a story rules on every delay")
-}
-
-// The day is extra if the container was ever due to leave before it. The notice that's blamed is
-// the one after which it never was again.
-fn model_blame(given: Records, visit: Visit, date: Date) -> (Bool, Notice?) {
-  var is_extra = false, blamed: Notice? = none
-  for at, notice in notices(given, visit) {
-    if (notice.due else date) >= date {
-      blamed = blamed else notice
-    } else if at == 0 or notice.date < date {
-      is_extra = true
-      blamed = none
-    }
-  }
-
-  (is_extra, blamed)
-}
-
-// The two rolls that hold the visit back, if the records need the ship that was offered.
-fn model_unknown_offer(given: Records, visit: Visit) -> (Name, Name)? {
-  for at, first in visit.rolls {
-    for next in at + 1..visit.rolls.size {
-      later = visit.rolls[next]
-      is_in_doubt = visit.rolls[at..next].all(roll => roll.to is none)
-        and ruled(given, later.id) != :nobody
-        and ruled(given, later.id) != ruled(given, first.id)
-        and visit.gate_in.through(visit.left else given.as_of).any(date => {
-          (is_extra, blamed) = model_blame(given, visit, date)
-          date > later.date and is_extra and blamed?.id == first.id
-        })
-
-      if is_in_doubt { return (first.id, later.id) }
-    }
-  }
-
-  none
-}
-
-// Who caused the container to be there that day, and whether it was ready and waiting for a ship.
-fn model_cause(given: Records, visit: Visit, date: Date) -> (Cause, Bool) {
-  (is_extra, blamed) = model_blame(given, visit, date)
-  if not is_extra { return (:shipper, false) }
-
-  var causes = visit.holds
-    .filter(hold => hold.placed <= date <= (hold.released else date))
-    .map(hold => ruled(given, hold.id))
-  var is_protected = false
-  if blamed is some(notice) {
-    causes.push(ruled(given, notice.id))
-    is_protected = notice.was_ready and ruled(given, notice.id) != :shipper
-  }
-
-  for cause in given.precedence {
-    if causes.has(cause) and not (is_protected and cause == :shipper) {
-      return (cause, is_protected)
-    }
-  }
-
-  fail NoCause { date }
-}
-
-data NoCause { date: Date }
-
-table model_outcome(cause: Cause) -> Outcome {
-  :shipper  => :charged(:shipper)
-  :line     => :charged(:line)
-  :terminal => :charged(:terminal)
-  :nobody   => :waived
-}
-
-fn model_tariff(given: Records, visit: Visit) -> Tariff {
-  for date in march(1).through(visit.gate_in).reversed() {
-    for terms in given.tariffs {
-      if terms.from == date and terms.container_type == visit.container_type { return terms }
-    }
-  }
-
-  panic("a story has a tariff for each visit")
-}
-
-fn model_rate(terms: Tariff, days_past_free: Int) -> Money {
-  var rate: Money = 0
-  for tier in terms.scale {
-    if tier.from_day <= days_past_free { rate = tier.rate }
-  }
-
-  rate
-}
-
-// For each day and then each move: its date, its outcome, its price and the relief on it.
-fn model(given: Records, visit: Visit) -> List<(Date, Outcome, Money, Money)> {
-  terms = model_tariff(given, visit)
-  var rows = List<(Date, Outcome, Money, Money)>()
-  var clock = -terms.free_days, clock_without_ship_delays = clock
-  for date in visit.gate_in.through(visit.left else given.as_of) {
-    (cause, is_protected) = model_cause(given, visit, date)
-    clock += 1
-    if not is_protected { clock_without_ship_delays += 1 }
-    rate = model_rate(terms, clock)
-    relief: Money = if cause == :shipper {
-      rate - model_rate(terms, clock_without_ship_delays)
-    } else {
-      0
-    }
-
-    rows.push((date, if clock <= 0 { :free } else { model_outcome(cause) }, rate, relief))
-  }
-
-  for at, move in visit.moves {
-    is_repeat = visit.moves[..at].any(other => other.kind == move.kind and other.delay is none)
-    cause: Cause = if move.delay is some(id) {
-      ruled(given, id)
-    } else if move.kind is :receive | :load and not is_repeat {
-      :shipper
-    } else {
-      model_cause(given, visit, move.date).0
-    }
-
-    price: Money = match move.kind {
-      :receive => terms.moves.receive
-      :load => terms.moves.load
-      :shift => terms.moves.shift
-      :inspect => terms.moves.inspect
-    }
-
-    rows.push((move.date, model_outcome(cause), price, 0))
-  }
-
-  rows
-}
+// The rest of this file compares the library with the slow model.
 
 fn check_against_model(given: Records, at: Int) {
   visit = given.visits[at]
-  expected = model(given, visit) catch e {
+  expected = model.rows(given, visit) catch e {
     expect statement_of(given, at) fails Undecided.unexplained(e.date)
     return
   }
 
-  if model_unknown_offer(given, visit) is some((first, later)) {
+  if model.unknown_offer(given, visit) is some((first, later)) {
     expect statement_of(given, at) fails Undecided.unknown_offer(first, later)
     return
   }
