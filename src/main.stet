@@ -86,12 +86,12 @@ fn statements(checked: Yard, only: Text?) -> Output {
   for visit in checked.records.visits {
     if only is some(id) and visit.id != id { continue }
 
-    account = Statement(checked, visit) catch reason {
+    statement = Statement(checked, visit) catch reason {
       output.held_back.push("{visit.id} is held back: {reason.text()}")
       continue
     }
 
-    output.sections.push(report.statement_text(visit, account))
+    output.sections.push(report.statement_text(visit, statement))
   }
 
   output

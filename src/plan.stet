@@ -40,7 +40,7 @@ pub data Draft { credits: Name?, container: Name, payer: Payer, lines: Lines }
 pub type Plan = issue(List<Draft>) | held_back(Reason)
 
 // How often a statement has this charge: to that company, for that day or move, at that price.
-pub spec fn times_owed(account: Statement, visit: Visit, terminal: Name, charge: Charge) -> Int {
+pub spec fn times_owed(statement: Statement, visit: Visit, terminal: Name, charge: Charge) -> Int {
   Charge { payer, line } = charge
   is_involved = match payer.party {
     :shipper => payer.name == visit.shipper
@@ -49,13 +49,13 @@ pub spec fn times_owed(account: Statement, visit: Visit, terminal: Name, charge:
   }
 
   if not is_involved or line.price == 0 { return 0 }
-  account.days.count(
+  statement.days.count(
     day => day.outcome == :charged(payer.party)
       and line.item == :storage(day.date)
       and line.price == day.rate
       and line.relief == day.relief
   )
-    + account.moves.count(
+    + statement.moves.count(
       priced => priced.outcome == :charged(payer.party)
         and line.item == :move(priced.move.id)
         and line.price == priced.price
@@ -77,9 +77,9 @@ pub spec fn times_drafted(drafts: [Draft], charge: Charge) -> Int {
 
 // With these drafts, the documents for the visit come to exactly what its statement charges.
 pub spec fn settles(history: [Document], drafts: [Draft], visit: Visit, yard: Yard) -> Bool {
-  Statement(yard, visit) returns account and every charge: Charge {
+  Statement(yard, visit) returns statement and every charge: Charge {
     ledger.times_charged(history, visit.id, charge) + times_drafted(drafts, charge)
-      == times_owed(account, visit, yard.records.terminal, charge)
+      == times_owed(statement, visit, yard.records.terminal, charge)
   }
 }
 
@@ -101,9 +101,9 @@ pub spec fn spares_earlier(credits: Name?, visit: Visit, history: [Document]) ->
 }
 
 // What the statement charges a party, in cents.
-pub spec fn cents_owed(account: Statement, party: Party) -> Int {
-  account.days.sum(day => share(party, day.outcome, day.rate.units - day.relief.units))
-    + account.moves.sum(priced => share(party, priced.outcome, priced.price.units))
+pub spec fn cents_owed(statement: Statement, party: Party) -> Int {
+  statement.days.sum(day => share(party, day.outcome, day.rate.units - day.relief.units))
+    + statement.moves.sum(priced => share(party, priced.outcome, priced.price.units))
 }
 
 // The reason is true of the visit, taken by itself.
@@ -116,8 +116,8 @@ pub spec fn has_reason(reason: Reason, visit: Visit, books: Ledger, yard: Yard) 
     :billed_later(date) => date > yard.records.as_of
       and any document in books.documents { document.visit == visit.id and document.date == date }
     :billed_elsewhere(_, _) => false
-    :too_large => Statement(yard, visit) returns account
-      and any party: Party { cents_owed(account, party) > Int.max_value() }
+    :too_large => Statement(yard, visit) returns statement
+      and any party: Party { cents_owed(statement, party) > Int.max_value() }
   }
 }
 
@@ -154,8 +154,8 @@ fn drafts_for(visit: Visit, books: Ledger, yard: Yard) -> List<Draft> {
     fail Reason.billed_later(date)
   }
 
-  account = Statement(yard, visit) catch undecided { fail Reason.undecided(undecided) }
-  due = charges(account, visit, yard.records.terminal)
+  statement = Statement(yard, visit) catch undecided { fail Reason.undecided(undecided) }
+  due = charges(statement, visit, yard.records.terminal)
   changes = corrections(standing, due, visit.container)
   prove every party: Party {
     cents_charged(changes.to_invoice, party) <= cents_charged(due, party)
@@ -282,21 +282,21 @@ proof fn part_costs_no_more(part: [Charge], whole: [Charge], party: Party) {
 }
 
 // One charge for each day and move that's charged to a party, unless its price is nothing.
-fn charges(account: Statement, visit: Visit, terminal: Name) -> List<Charge> {
-  claim every party: Party { cents_charged(result, party) == cents_owed(account, party) }
+fn charges(statement: Statement, visit: Visit, terminal: Name) -> List<Charge> {
+  claim every party: Party { cents_charged(result, party) == cents_owed(statement, party) }
   claim every charge: Charge {
-    result.count(each => each == charge) == times_owed(account, visit, terminal, charge)
+    result.count(each => each == charge) == times_owed(statement, visit, terminal, charge)
   }
 
   var due = List<Charge>()
-  for day in account.days {
+  for day in statement.days {
     if day.outcome is :charged(party) and day.rate > 0 {
       line = Line { item: :storage(day.date), price: day.rate, relief: day.relief }
       due.push(Charge { payer: payer_of(party, visit, terminal), line })
     }
   }
 
-  for priced in account.moves {
+  for priced in statement.moves {
     if priced.outcome is :charged(party) and priced.price > 0 {
       line = Line { item: :move(priced.move.id), price: priced.price }
       due.push(Charge { payer: payer_of(party, visit, terminal), line })

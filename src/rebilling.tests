@@ -394,15 +394,15 @@ fn balance(history: [Document], party: Party) -> Money {
 }
 
 // Checks that a visit's documents leave each party with just what the statement charges it.
-fn check_settled(history: [Document], account: Statement) {
+fn check_settled(history: [Document], statement: Statement) {
   var owed = List<(Party, Line)>()
-  for day in account.days {
+  for day in statement.days {
     if day.outcome is :charged(party) and day.rate > 0 {
       owed.push((party, Line { item: :storage(day.date), price: day.rate, relief: day.relief }))
     }
   }
 
-  for priced in account.moves {
+  for priced in statement.moves {
     if priced.outcome is :charged(party) {
       owed.push((party, Line { item: :move(priced.move.id), price: priced.price }))
     }
@@ -426,13 +426,13 @@ test "however the records were revised, each party is left with just its own day
     run = rebill(edit books, checked)
     for visit in checked.records.visits {
       is_held = run.held_back.any(held => held.visit == visit.id)
-      account = Statement(checked, visit) catch _ {
+      statement = Statement(checked, visit) catch _ {
         expect is_held and run.issued.all(document => document.visit != visit.id)
         continue
       }
 
       expect not is_held
-      check_settled(books.documents.filter(document => document.visit == visit.id), account)
+      check_settled(books.documents.filter(document => document.visit == visit.id), statement)
     }
 
     books = Ledger.from_json(books.to_json())

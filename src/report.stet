@@ -18,9 +18,9 @@ fn blank_if_zero(amount: Price) -> Text {
   if amount == 0 { "" } else { amount.text() }
 }
 
-pub fn statement_text(visit: Visit, account: Statement) -> Text {
+pub fn statement_text(visit: Visit, statement: Statement) -> Text {
   var rows: List<List<Text>> = [["date", "item", "payer", "price", "relief", "delay"]]
-  for at, day in account.days {
+  for at, day in statement.days {
     rows.push([
       "{day.date}",
       "day {at + 1}",
@@ -31,7 +31,7 @@ pub fn statement_text(visit: Visit, account: Statement) -> Text {
     ])
   }
 
-  for priced in account.moves {
+  for priced in statement.moves {
     rows.push([
       "{priced.move.date}",
       "{priced.move.kind.name} {priced.move.id}",

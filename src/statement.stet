@@ -1,4 +1,4 @@
-// The account of one visit: each of its days and moves, and who pays for it.
+// The statement of one visit: each of its days and moves, and who pays for it.
 import time { Date }
 import ./blame { Delay }
 import ./handling { PricedMove }

@@ -16,8 +16,8 @@ type Decision = billed(Statement) | held_back(Undecided)
 
 fn decision(given: Records, at: Int) -> Decision {
   checked = Yard(given)
-  account = Statement(checked, checked.records.visits[at]) catch why { return :held_back(why) }
-  :billed(account)
+  statement = Statement(checked, checked.records.visits[at]) catch why { return :held_back(why) }
+  :billed(statement)
 }
 
 // The opposite of `march`.
@@ -398,8 +398,8 @@ test "a hold that isn't ruled the shipper's costs it nothing, and changes no oth
 test "a sailing change only takes days after the container was put on that ship" (story: Story) {
   given = story.records()
   for at, visit in given.visits {
-    account = statement_of(given, at) catch _ { continue }
-    for day in account.days {
+    statement = statement_of(given, at) catch _ { continue }
+    for day in statement.days {
       ship =
         given.sailings.first_where(each => each.changes.any(c => c.id == day.delay)) else continue
       expect (visit.sailing == ship.id and visit.booked < day.date)
@@ -449,7 +449,7 @@ test "a roll with no ship is billed for no day that another party's choice of sh
   truth = statement_of(told)
   match decision(given, 0) {
     :held_back(why) => expect why == :unknown_offer("first", "later")
-    :billed(account) => expect account == truth
+    :billed(statement) => expect statement == truth
   }
 }
 
@@ -513,14 +513,14 @@ test "a ship that a container is given after it left changes nobody's bill" (
   given = story.records()
   for at, visit in given.visits {
     too_late = visit.left?.plus_days(gap + 1) else continue
-    account = statement_of(given, at) catch _ { continue }
+    statement = statement_of(given, at) catch _ { continue }
     var fields = visit.rolls.map(roll => ("\"id\":\"{roll.id}\",\"date\":", roll.date))
     fields.push((`"booked":`, visit.booked))
     for (key, date) in fields {
       misdated = json.encode(given).replace("{key}\"{date}\"", "{key}\"{too_late}\"")
       expect misdated != json.encode(given)
       found: Statement? = statement_of(json.decode_strict<Records>(misdated), at) catch _ { none }
-      expect found is none or found == account
+      expect found is none or found == statement
     }
   }
 }

@@ -22,32 +22,34 @@ spec fn Span.covers(self, day: Int) -> Bool { @first <= day <= @last }
 // leave, so a later ship that it gave up can't hide the next one's delay.
 data Waits { planned: DayNumber, spans: List<Span> }
 
-fn Waits.new(plan: Schedule) -> Waits {
-  claim every day: DayNumber { (day > result.planned) == plan.is_extra(day) }
-  claim result.spans.size == plan.notices.size
+fn Waits.new(schedule: Schedule) -> Waits {
+  claim every day: DayNumber { (day > result.planned) == schedule.is_extra(day) }
+  claim result.spans.size == schedule.notices.size
   claim every at, span in result.spans {
-    span.id == plan.notices[at].id and span.is_ready_and_waiting == plan.notices[at].was_ready
+    span.id == schedule.notices[at].id
+      and span.is_ready_and_waiting == schedule.notices[at].was_ready
   }
 
   claim every at, span in result.spans {
-    every day: DayNumber { span.covers(day) == plan.adds_day(at, day) }
+    every day: DayNumber { span.covers(day) == schedule.adds_day(at, day) }
   }
 
-  var planned = plan.booked, due: Int = plan.booked, spans = List<Span>()
-  for done, notice in plan.notices {
+  var planned = schedule.booked, due: Int = schedule.booked, spans = List<Span>()
+  for done, notice in schedule.notices {
     invariant spans.size == done
-    invariant every day: DayNumber { (due < day) == plan.was_due_before(done, day) }
+    invariant every day: DayNumber { (due < day) == schedule.was_due_before(done, day) }
     invariant every day: DayNumber {
-      (planned < day) == any count in 0..=done { plan.was_due_before(count, day) }
+      (planned < day) == any count in 0..=done { schedule.was_due_before(count, day) }
     }
 
     invariant every at, span in spans {
-      every day: DayNumber { (span.first <= day) == plan.was_due_before(at, day) }
+      every day: DayNumber { (span.first <= day) == schedule.was_due_before(at, day) }
     }
 
     invariant every at, span in spans {
       every day: DayNumber {
-        (day <= span.last) == every count in at + 1..=done { not plan.was_due_before(count, day) }
+        (day <= span.last)
+          == every count in at + 1..=done { not schedule.was_due_before(count, day) }
       }
     }
 
@@ -183,28 +185,41 @@ spec fn is_held(hold: Hold, day: Int) -> Bool {
 
 // A planned day is the shipper's. An extra one can only be the party's if it's ruled to have caused
 // the notice that added that day, or a hold that covers it.
-pub spec fn answers_for(party: Party, day: Int, plan: Schedule, holds: [Hold], yard: Yard) -> Bool {
-  if not plan.is_extra(day) { return party == :shipper }
+pub spec fn answers_for(
+  party: Party,
+  day: Int,
+  schedule: Schedule,
+  holds: [Hold],
+  yard: Yard,
+) -> Bool {
+  if not schedule.is_extra(day) { return party == :shipper }
   any cause: Cause {
-    cause.party() == party and has_cause(cause, day, plan, holds, yard)
+    cause.party() == party and has_cause(cause, day, schedule, holds, yard)
   }
 }
 
 // The notice that added this day, or a hold that covers it, is ruled to have this cause.
-pub spec fn has_cause(cause: Cause, day: Int, plan: Schedule, holds: [Hold], yard: Yard) -> Bool {
-  (any at, notice in plan.notices { plan.adds_day(at, day) and yard.cause(notice.id) == cause })
-    or any hold in holds { is_held(hold, day) and yard.cause(hold.id) == cause }
+pub spec fn has_cause(
+  cause: Cause,
+  day: Int,
+  schedule: Schedule,
+  holds: [Hold],
+  yard: Yard,
+) -> Bool {
+  (any at, notice in schedule.notices {
+    schedule.adds_day(at, day) and yard.cause(notice.id) == cause
+  }) or any hold in holds { is_held(hold, day) and yard.cause(hold.id) == cause }
 }
 
 // On each day the stay has just the delays that the schedule and the holds give it, so the
 // precedence table sees every cause, and relief is for a ship's delay alone.
-pub spec fn is_faithful(stay: Stay, plan: Schedule, holds: [Hold], yard: Yard) -> Bool {
+pub spec fn is_faithful(stay: Stay, schedule: Schedule, holds: [Hold], yard: Yard) -> Bool {
   every day in stay.first..=stay.last {
-    (day > stay.planned_departure) == plan.is_extra(day)
-      and stay.is_protected(day) == plan.waits_for_ship(yard, day)
+    (day > stay.planned_departure) == schedule.is_extra(day)
+      and stay.is_protected(day) == schedule.waits_for_ship(yard, day)
       and every cause: Cause {
         day <= stay.planned_departure
-          or is_delayed(stay, cause, day) == has_cause(cause, day, plan, holds, yard)
+          or is_delayed(stay, cause, day) == has_cause(cause, day, schedule, holds, yard)
       }
   }
 }
