@@ -7,7 +7,7 @@ import time { Date }
 import ./accounts
 import ./ledger { Ledger }
 import ./payments { Payments }
-import ./rebilling { Run }
+import ./rebilling { HeldBack, NoVisit, Run }
 import ./records { Records }
 import ./report
 import ./statement { Statement }
@@ -42,8 +42,8 @@ AccountOptions is cli.Cli { company as "--company NAME" }
 // Each holds the message for the user.
 type Failure = refused(Text) | output_lost(Text)
 
-// What a command has to print. `held_back` has a message for each visit that it left out.
-data Output { sections: List<Text> = [], held_back: List<Text> = [] }
+// What a command has to print, and the visits that it left out.
+data Output { sections: List<Text> = [], held_back: List<HeldBack> = [] }
 
 fn read_file(file: cli.File) -> List<u8> {
   io.read(file.path()) catch e { fail Failure.refused(e.unquoted()) }
@@ -79,15 +79,15 @@ fn parse_payments(contents: [u8]) -> Payments {
 
 fn statements(checked: Yard, only: Text?) -> Output {
   if only is some(id) and not checked.records.visits.any(visit => visit.id == id) {
-    fail Failure.refused("there's no visit {id}")
+    fail Failure.refused(NoVisit { id }.text())
   }
 
   var output = Output {}
   for visit in checked.records.visits {
     if only is some(id) and visit.id != id { continue }
 
-    statement = Statement(checked, visit) catch reason {
-      output.held_back.push("{visit.id} is held back: {reason.text()}")
+    statement = Statement(checked, visit) catch undecided {
+      output.held_back.push(HeldBack { visit: visit.id, reason: :undecided(undecided) })
       continue
     }
 
@@ -137,10 +137,7 @@ fn rebill(checked: Yard, ledger_file: cli.File, options: RebillOptions) -> Outpu
     rebill_and_save(checked, ledger_file, options.visit)
   }
 
-  Output {
-    sections: outcome.issued.map(report.document_text),
-    held_back: outcome.held_back.map(held => "{held.visit} is held back: {held.reason.text()}"),
-  }
+  Output { sections: outcome.issued.map(report.document_text), held_back: outcome.held_back }
 }
 
 fn list_accounts(checked: Yard, books: Ledger, paid: Payments, company: Text?) -> Output {
@@ -182,7 +179,7 @@ fn run(command: Command) -> u8 {
     )
   }
 
-  for message in output.held_back { _ = report_error(1, message) }
+  for held in output.held_back { _ = report_error(1, report.held_back_text(held)) }
   io.write_stdout(output.sections.join("\n")) catch e { fail Failure.output_lost(e.unquoted()) }
   if output.held_back.is_empty() { 0 } else { 1 }
 }

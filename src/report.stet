@@ -4,6 +4,7 @@ import ./accounts { Account, Row, Status }
 import ./documents { Document, Item }
 import ./entries { EntryKind }
 import ./money { Money, Price }
+import ./rebilling { HeldBack }
 import ./records { Visit }
 import ./statement { Statement }
 import ./storage { Outcome }
@@ -45,6 +46,8 @@ pub fn statement_text(visit: Visit, statement: Statement) -> Text {
   "{visit.id}: {visit.container}, shipped by {visit.shipper} with {visit.line}\n"
     + unicode.format_table(rows, [:left, :left, :left, :right, :right])
 }
+
+pub fn held_back_text(held: HeldBack) -> Text { "{held.visit} is held back: {held.reason.text()}" }
 
 table item_text(item: Item) -> Text {
   :storage(date)         => "storage {date}"
