@@ -141,16 +141,6 @@ pub fn Timeline.stay(self, yard: Yard) -> Stay {
   }
 
   claim if succeeds {
-    every span in @spans {
-      every day in max(@first, @planned_departure + 1)..=@last {
-        if span.covers(day) and span.is_ready_and_waiting and yard.cause(span.id) != :shipper {
-          result.is_protected(day)
-        }
-      }
-    }
-  }
-
-  claim if succeeds {
     every day in max(@first, @planned_departure + 1)..=@last {
       result.is_protected(day) == protects(@spans, day, yard)
     }
