@@ -1,12 +1,12 @@
 // Works out the documents that one visit needs, or why it has to be held back.
 import time { Date }
 import ./blame { Party }
-import ./documents { Document, Item, Line, Lines, Payer }
+import ./charges { cents_charged, cents_owed, part_costs_no_more, times_owed }
+import ./corrections { Corrections }
+import ./documents { Document, Item, Lines, Payer }
 import ./ledger { Billed, Charge, Ledger }
-import ./lists
 import ./records { Name, Visit, is_same_container }
 import ./statement { Statement, Undecided }
-import ./storage { Outcome }
 import ./yard { Yard }
 
 pub type Reason =
@@ -38,30 +38,6 @@ pub data Draft { credits: Name?, container: Name, payer: Payer, lines: Lines }
 
 // What a run is going to do about one visit.
 pub type Plan = issue(List<Draft>) | held_back(Reason)
-
-// How often a statement has this charge: to that company, for that day or move, at that price.
-pub spec fn times_owed(statement: Statement, visit: Visit, terminal: Name, charge: Charge) -> Int {
-  Charge { payer, line } = charge
-  is_involved = match payer.party {
-    :shipper => payer.name == visit.shipper
-    :line => payer.name == visit.line
-    :terminal => payer.name == terminal
-  }
-
-  if not is_involved or line.price == 0 { return 0 }
-  statement.days.count(
-    day => day.outcome == :charged(payer.party)
-      and line.item == :storage(day.date)
-      and line.price == day.rate
-      and line.relief == day.relief
-  )
-    + statement.moves.count(
-      priced => priced.outcome == :charged(payer.party)
-        and line.item == :move(priced.move.id)
-        and line.price == priced.price
-        and line.relief == 0
-    )
-}
 
 // How often this draft charges for a line, or minus how often it credits it.
 pub spec fn Draft.times(self, charge: Charge) -> Int {
@@ -98,12 +74,6 @@ pub spec fn spares_earlier(credits: Name?, visit: Visit, history: [Document]) ->
       invoice.date >= visit.booked or invoice.date >= visit.gate_in
     }
   }
-}
-
-// What the statement charges a party, in cents.
-pub spec fn cents_owed(statement: Statement, party: Party) -> Int {
-  statement.days.sum(day => share(party, day.outcome, day.rate.units - day.relief.units))
-    + statement.moves.sum(priced => share(party, priced.outcome, priced.price.units))
 }
 
 // The reason is true of the visit, taken by itself.
@@ -155,8 +125,8 @@ fn drafts_for(visit: Visit, books: Ledger, yard: Yard) -> List<Draft> {
   }
 
   statement = Statement(yard, visit) catch undecided { fail Reason.undecided(undecided) }
-  due = charges(statement, visit, yard.records.terminal)
-  changes = corrections(standing, due, visit.container)
+  due = charges.charges(statement, visit, yard.records.terminal)
+  changes = Corrections(standing, due, visit.container)
   prove every party: Party {
     cents_charged(changes.to_invoice, party) <= cents_charged(due, party)
   } by {
@@ -248,117 +218,4 @@ fn invoices(missing: [Charge], container: Name) -> List<Draft> {
   }
 
   drafts
-}
-
-fn payer_of(party: Party, visit: Visit, terminal: Name) -> Payer {
-  name = match party {
-    :shipper => visit.shipper
-    :line => visit.line
-    :terminal => terminal
-  }
-
-  Payer { party, name }
-}
-
-pub spec fn share(party: Party, outcome: Outcome, cents: Int) -> Int {
-  if outcome == :charged(party) { cents } else { 0 }
-}
-
-spec fn cents_charged(due: [Charge], party: Party) -> Int {
-  due.sum(charge => share(party, :charged(charge.payer.party), charge.line.cents()))
-}
-
-// Some of a list's charges can't come to more than all of them, since none is negative.
-proof fn part_costs_no_more(part: [Charge], whole: [Charge], party: Party) {
-  require every charge: Charge {
-    part.count(each => each == charge) <= whole.count(each => each == charge)
-  }
-
-  claim cents_charged(part, party) <= cents_charged(whole, party)
-
-  if part.last() is some(last) and whole.find(last) is some(at) {
-    part_costs_no_more(part[..part.size - 1], whole.without(at), party)
-  }
-}
-
-// One charge for each day and move that's charged to a party, unless its price is nothing.
-fn charges(statement: Statement, visit: Visit, terminal: Name) -> List<Charge> {
-  claim every party: Party { cents_charged(result, party) == cents_owed(statement, party) }
-  claim every charge: Charge {
-    result.count(each => each == charge) == times_owed(statement, visit, terminal, charge)
-  }
-
-  var due = List<Charge>()
-  for day in statement.days {
-    if day.outcome is :charged(party) and day.rate > 0 {
-      line = Line { item: :storage(day.date), price: day.rate, relief: day.relief }
-      due.push(Charge { payer: payer_of(party, visit, terminal), line })
-    }
-  }
-
-  for priced in statement.moves {
-    if priced.outcome is :charged(party) and priced.price > 0 {
-      line = Line { item: :move(priced.move.id), price: priced.price }
-      due.push(Charge { payer: payer_of(party, visit, terminal), line })
-    }
-  }
-
-  due
-}
-
-data Corrections { to_credit: List<Billed>, to_invoice: List<Charge> }
-
-// An invoice that names another container is replaced, or that container could be charged twice.
-fn corrections(billed: [Billed], due: [Charge], container: Name) -> Corrections {
-  claim every each in result.to_credit { billed.has(each) }
-  claim every charge: Charge {
-    result.to_invoice.count(each => each == charge) <= due.count(each => each == charge)
-  }
-
-  claim if billed.all(each => is_same_container(each.container, container))
-      and (every charge: Charge {
-        billed.count(each => each.charge == charge) == due.count(each => each == charge)
-      }) {
-    result.to_credit.is_empty() and result.to_invoice.is_empty()
-  }
-
-  claim every charge: Charge {
-    billed.count(each => each.charge == charge)
-        - result.to_credit.count(each => each.charge == charge)
-        + result.to_invoice.count(each => each == charge)
-      == due.count(each => each == charge)
-  }
-
-  if billed.all(each => is_same_container(each.container, container)) {
-    return differences(billed, due)
-  }
-
-  named = billed.filter(each => is_same_container(each.container, container))
-  misnamed = billed.filter(each => not is_same_container(each.container, container))
-  prove every charge: Charge {
-    named.count(each => each.charge == charge) + misnamed.count(each => each.charge == charge)
-      == billed.count(each => each.charge == charge)
-  }
-
-  var changes = differences(named, due)
-  changes.to_credit.append(misnamed)
-  changes
-}
-
-fn differences(billed: [Billed], due: [Charge]) -> Corrections {
-  claim every charge: Charge {
-    standing = billed.count(each => each.charge == charge)
-    credited = result.to_credit.count(each => each.charge == charge)
-    invoiced = result.to_invoice.count(each => each == charge)
-
-    // Afterward, exactly what's due stands, and nothing was credited just to be invoiced again.
-    standing - credited + invoiced == due.count(each => each == charge)
-      and credited <= standing
-      and (credited == 0 or invoiced == 0)
-  }
-
-  Corrections {
-    to_credit: lists.unmatched(billed, due, each => each.charge),
-    to_invoice: lists.unmatched(due, billed.map(each => each.charge), charge => charge),
-  }
 }
