@@ -11,7 +11,7 @@ import ./src/handling
 import ./src/ledger
 import ./src/money
 import ./src/payments
-import ./src/plan
+import ./src/reasons
 import ./src/rebilling
 import ./src/records
 import ./src/statement
@@ -32,7 +32,7 @@ pub fn rebill_visit(edit books: Ledger, checked: Yard, id: Str) -> Run fails reb
 pub type Run = rebilling.Run
 pub type NoVisit = rebilling.NoVisit
 pub type HeldBack = rebilling.HeldBack
-pub type Reason = plan.Reason
+pub type Reason = reasons.Reason
 
 // What each company owes on the records' `as_of`, or just one company. It fails with a Mismatch if
 // the payments don't fit the ledger, and with NoAccount if that company has nothing to show.

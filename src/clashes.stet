@@ -2,8 +2,10 @@
 // visit isn't being rebilled, nothing would credit those lines, and they'd be billed again.
 import time { Date }
 import ./documents { Item, Line }
+import ./drafting { Draft }
 import ./ledger { Billed, Ledger }
-import ./plan { Draft, Plan, Reason }
+import ./plan { Plan }
+import ./reasons { Reason }
 import ./records { Name, Records, Visit, container_key, is_same_container }
 import ./yard { Yard }
 

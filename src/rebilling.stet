@@ -2,8 +2,10 @@
 import time { Date }
 import ./clashes
 import ./documents { Document, Kind }
+import ./drafting { Draft }
 import ./ledger { Charge, Ledger }
-import ./plan { Draft, Plan, Reason }
+import ./plan { Plan }
+import ./reasons { Reason }
 import ./records { Name }
 import ./yard { Yard }
 
@@ -66,7 +68,7 @@ pub fn rebill(edit books: Ledger, yard: Yard) -> Run {
           not result.rebilled(other, yard)
             and clashes.is_clash(other, item, visit, old books, yard.records.as_of)
         } else {
-          plan.has_reason(held.reason, visit, old books, yard)
+          reasons.has_reason(held.reason, visit, old books, yard)
         }
     }
   }
@@ -132,7 +134,7 @@ pub fn rebill_visit(edit books: Ledger, yard: Yard, id: Str) -> Run fails NoVisi
           if held.reason is :billed_elsewhere(other, item) {
             clashes.is_clash(other, item, visit, old books, yard.records.as_of)
           } else {
-            plan.has_reason(held.reason, visit, old books, yard)
+            reasons.has_reason(held.reason, visit, old books, yard)
           }
         }
       }
@@ -243,7 +245,7 @@ fn carry_out(edit books: Ledger, take plans: List<Plan>, yard: Yard) -> Run {
 spec fn is_posted(drafts: [Draft], visit: Name, before: [Document], after: [Document]) -> Bool {
   every charge: Charge {
     ledger.times_charged(after, visit, charge)
-      == ledger.times_charged(before, visit, charge) + plan.times_drafted(drafts, charge)
+      == ledger.times_charged(before, visit, charge) + drafting.times_drafted(drafts, charge)
   }
 }
 

@@ -264,6 +264,19 @@ test "a total that's too large holds the visit back, with nothing credited" {
     == Run { held_back: [HeldBack { visit: "V1", reason: :too_large }] }
 }
 
+test "a reused id is given ahead of a later document, and that ahead of a missing ruling" {
+  early = invoice("early", [lump_sum(30)], day: 0)
+  late = invoice("late", [lump_sum(30)], day: 40)
+  (history, reason) = each<(List<Document>, Reason)>(
+    ([late, early], :billed_earlier("early")),
+    ([late], :billed_later(march(40))),
+    ([], :undecided(:unruled("R"))),
+  )
+  var books = Ledger(history)
+  expect rebill(edit books, Yard(Records { ..rolled_by(:line), rulings: [] }))
+    == Run { held_back: [HeldBack { visit: "V1", reason }] }
+}
+
 // Rebills one visit, which mustn't be held back.
 fn issued_for(id: Str, edit books: Ledger, given: Records) -> List<Text> {
   run = rebill_visit(edit books, Yard(given), id)
