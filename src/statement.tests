@@ -236,6 +236,30 @@ test "a later roll holds it back only if another party is blamed, and there's a 
   }
 }
 
+test "of several reasons to refuse a statement, each is given only once those before it are mended" {
+  var given =
+    left_behind([Roll { id: "later", date: march(11), to: "C" }], [ruling("later", :shipper)])
+  given.visits[0].left = march(25)
+  given.visits[0].holds = [
+    Hold { id: "extra", placed: march(12), released: march(12) },
+    Hold { id: "planned", placed: march(4), released: march(4) },
+  ]
+  given.visits[0].moves = [Move { id: "M", date: march(4), kind: :inspect, delay: "other" }]
+  expect statement_of(given) fails Undecided.foreign_delay("M", "other")
+
+  given.visits[0].moves[0].delay = "planned"
+  expect statement_of(given) fails Undecided.unruled("extra")
+
+  given.rulings.push(ruling("extra", :nobody))
+  expect statement_of(given) fails Undecided.unexplained(march(25))
+
+  given.visits[0].left = march(24)
+  expect statement_of(given) fails Undecided.unruled("planned")
+
+  given.rulings.push(ruling("planned", :nobody))
+  expect statement_of(given) fails Undecided.unknown_offer("R", "later")
+}
+
 test "a ship that was offered ends the doubt, though the shipper then leaves it with none again" {
   rolls: List<Roll> = [
     Roll { id: "offer", date: march(11), to: "B" },
