@@ -2,7 +2,7 @@
 import time { Date }
 import ./blame { Delay }
 import ./handling { PricedMove }
-import ./records { Roll, Visit }
+import ./records { Visit }
 import ./schedule { Schedule }
 import ./storage { Day, Stay, Unexplained }
 import ./timeline { Timeline, Unruled }
@@ -30,7 +30,8 @@ pub Undecided is Shown {
   }
 }
 
-// The visit has to be one of the yard's.
+// The visit has to be one of the yard's. If there are several reasons to refuse its statement, the
+// first that's found is given, so the order of the steps matters.
 pub fn Statement.new(yard: Yard, visit: Visit) -> Statement fails Undecided {
   // It has each day from the visit's gate-in until it left, at the rate of the visit's tariff for
   // that day of the stay.
@@ -95,38 +96,41 @@ pub fn Statement.new(yard: Yard, visit: Visit) -> Statement fails Undecided {
   }
 
   tariff = yard.tariff(visit)
-  {
-    stay = history.stay(yard)
+  stay = history.stay(yard) catch unruled { fail Undecided.unruled(unruled.delay) }
+  statement = {
     days = storage.price_days(stay, tariff, yard.records.precedence)
-    moves = handling.price_moves(visit.moves, stay, tariff, yard)
-    check_offers(visit.rolls, stay, yard)
-    Statement { days, moves }
+    Statement { days, moves: handling.price_moves(visit.moves, stay, tariff, yard) }
   } catch e {
     match e {
       Unruled(unruled) => fail Undecided.unruled(unruled.delay)
       Unexplained(day) => fail Undecided.unexplained(day.date)
-      Undecided(undecided) => fail undecided
     }
   }
+
+  // This doesn't need the prices. It's last so that a day with no delay, or a move with no ruling,
+  // is the reason that's given when the visit has one of those too.
+  check_offers(history.schedule, stay, yard)
+  statement
 }
 
 // A roll with no ship has every day until the next one. If another party is blamed for a roll in
 // the meantime, some of those days may be its doing, and only the ship that was offered says which.
-fn check_offers(rolls: [Roll], stay: Stay, yard: Yard) fails Undecided {
+// A container with no ship hears of no sailing change, so each notice in the meantime is a roll.
+fn check_offers(schedule: Schedule, stay: Stay, yard: Yard) fails Undecided {
   var stranded_by: Delay? = none
-  for roll in rolls.sorted_by(each => each.date) {
+  for notice in schedule.notices {
     if stranded_by is some(first)
-        and first.last > roll.date.day_number()
-        and yard.cause(roll.id) is some(cause)
+        and first.last > notice.date
+        and yard.cause(notice.id) is some(cause)
         and cause != :nobody
         and cause != first.cause {
-      fail Undecided.unknown_offer(first.id, roll.id)
+      fail Undecided.unknown_offer(first.id, notice.id)
     }
 
-    if roll.to is not none {
+    if notice.departs is not none {
       stranded_by = none
     } else if stranded_by is none {
-      stranded_by = stay.delays.first_where(delay => delay.id == roll.id)
+      stranded_by = stay.delays.first_where(delay => delay.id == notice.id)
     }
   }
 }

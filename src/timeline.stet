@@ -76,6 +76,7 @@ spec fn protects(spans: [Span], day: Int, yard: Yard) -> Bool {
 }
 
 pub type Timeline {
+  pub readonly schedule: Schedule,
   first: DayNumber,
   last: DayNumber,
   planned_departure: DayNumber,
@@ -99,7 +100,8 @@ pub fn Timeline.new(yard: Yard, visit: Visit) -> Timeline {
     }
   }
 
-  waits = Waits(Schedule(yard, visit))
+  schedule = Schedule(yard, visit)
+  waits = Waits(schedule)
   holds = visit.holds.map(hold => Span {
     id: hold.id,
     first: hold.placed.day_number(),
@@ -115,6 +117,7 @@ pub fn Timeline.new(yard: Yard, visit: Visit) -> Timeline {
   }
 
   Timeline {
+    schedule,
     first: visit.gate_in.day_number(),
     last: (visit.left else yard.records.as_of).day_number(),
     planned_departure: waits.planned,
