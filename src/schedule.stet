@@ -72,6 +72,8 @@ fn Notice.new(id: Name, date: Date, departs: Date?, was_ready: Bool) -> Notice {
 // since then that count for the container.
 data Leg { cutoff: Date, departs: Date, changes: List<SailingChange> }
 
+// The container is put on the ship on `from`. `until` is the day that it's rolled off, or `as_of`
+// if it never is.
 fn leg_of(sailing: Sailing, from: Date, until: Date) -> Leg {
   changes = sailing.changes.sorted_by(change => change.announced)
   known = changes.last_where(change => change.announced < from)
@@ -79,24 +81,32 @@ fn leg_of(sailing: Sailing, from: Date, until: Date) -> Leg {
     cutoff: known?.cutoff else sailing.cutoff,
     // If the ship was overdue, the days until the container was put on it aren't the ship's doing.
     departs: max(known?.departs else sailing.departs, from),
-    changes: changes.filter(change => from <= change.announced <= until)
-      + belated(changes, sailing.departs, until),
+    changes: counted_changes(changes, sailing.departs, from, until),
   }
 }
 
-// The changes after a roll that replace a departure which was overdue by then. Each is dated the
-// day of the roll, so that a line gains nothing by keeping quiet. `changes` has to be in order.
-fn belated(changes: [SailingChange], scheduled: Date, rolled: Date) -> List<SailingChange> {
-  var found = List<SailingChange>(), replaced = scheduled
+// A change counts for a leg if it's announced during it. A later one counts too if it replaces a
+// departure that was overdue when the leg ended. It's dated that day, so that a line gains nothing
+// by keeping quiet. The last leg has none of those, since no change is announced after `as_of`.
+// `changes` has to be in order.
+fn counted_changes(
+  changes: [SailingChange],
+  scheduled: Date,
+  from: Date,
+  until: Date,
+) -> List<SailingChange> {
+  var counted = List<SailingChange>(), replaced = scheduled
   for change in changes {
-    if replaced < rolled < change.announced {
-      found.push(SailingChange { ..change, announced: rolled })
+    if from <= change.announced <= until {
+      counted.push(change)
+    } else if replaced < until < change.announced {
+      counted.push(SailingChange { ..change, announced: until })
     }
 
     replaced = change.departs
   }
 
-  found
+  counted
 }
 
 fn Leg.notices(self, was_ready: Bool) -> List<Notice> {
