@@ -1,5 +1,9 @@
-// Finds the visits that may have been invoiced already, under another visit's id. If that other
-// visit isn't being rebilled, nothing would credit those lines, and they'd be billed again.
+// Finds the visits that may have been invoiced already, under another visit's id. Unless the same
+// run credits those lines, they'd be billed again. There are two searches:
+// - A full run credits what's wrong under each visit that it rebills. So `hold_back_in_full_run`
+//   looks under the rest, which are held back or aren't in the records.
+// - A run for one visit begins with that search, but then credits nothing under any other visit. So
+//   `reason_to_wait_in_one_visit_run` also looks under those that a full run would have rebilled.
 import time { Date }
 import ./documents { Item, Line }
 import ./drafting { Draft }
@@ -19,11 +23,6 @@ pub spec fn overlaps(billed: Billed, visit: Visit, as_of: Date) -> Bool {
   }
 }
 
-// None of the lines that stand under `other` overlaps the visit.
-pub spec fn is_clear_of(other: Name, visit: Visit, books: Ledger, as_of: Date) -> Bool {
-  every billed in books.billed(other) { not overlaps(billed, visit, as_of) }
-}
-
 // The item stands under `other`, and overlaps the visit or has the id of one of its moves.
 pub spec fn is_clash(other: Name, item: Item, visit: Visit, books: Ledger, as_of: Date) -> Bool {
   any billed in books.billed(other) {
@@ -34,13 +33,42 @@ pub spec fn is_clash(other: Name, item: Item, visit: Visit, books: Ledger, as_of
   }
 }
 
+// Whether a line that stands under another visit may really be for this one.
+fn may_be_for(billed: Billed, visit: Visit, drafts: [Draft], books: Ledger, as_of: Date) -> Bool {
+  if not is_same_container(billed.container, visit.container) { return false }
+
+  item = billed.charge.line.item
+  match item {
+    :storage(date) => visit.gate_in <= date <= (visit.left else as_of)
+
+    // It doesn't say what it's for, so only its date can rule it out.
+    :lump_sum(_) => min(visit.booked, visit.gate_in) <= billed.date
+
+    // Each visit may use the same ids for its moves. So a move is only in doubt if it had been made
+    // by then, and this run would start to charge for it.
+    :move(id) => visit.moves.any(move => move.id == id and move.date <= billed.date)
+      and drafts.any(draft => draft.credits is none and draft.lines.any(line => line.item == item))
+      and not books.billed(visit.id).any(
+        own => is_same_container(own.container, visit.container) and own.charge.line.item == item
+      )
+  }
+}
+
+// The search for a full run
+
+// None of the lines that stand under `other` overlaps the visit.
+pub spec fn is_clear_of(other: Name, visit: Visit, books: Ledger, as_of: Date) -> Bool {
+  every billed in books.billed(other) { not overlaps(billed, visit, as_of) }
+}
+
 // The visit is in the records, and is still to be rebilled.
 pub spec fn is_planned(id: Name, plans: [Plan], visits: [Visit]) -> Bool {
   any at, visit in visits { visit.id == id and plans.get(at) is some(:issue(_)) }
 }
 
-// There's a plan for each of the records' visits, in the same order.
-pub fn hold_back(edit plans: List<Plan>, books: Ledger, yard: Yard) {
+// Holds back each visit that may be invoiced under one that a full run leaves alone. There's a plan
+// for each of the records' visits, in the same order.
+pub fn hold_back_in_full_run(edit plans: List<Plan>, books: Ledger, yard: Yard) {
   require plans.size == yard.records.visits.size
   claim plans.size == yard.records.visits.size
   claim every at, visit in yard.records.visits {
@@ -73,7 +101,7 @@ pub fn hold_back(edit plans: List<Plan>, books: Ledger, yard: Yard) {
     }
 
     // The lines of each visit that this holds back stay as they are too, and may hold back another.
-    unsettled.append(hold_back_for(other, edit plans, positions, books, yard))
+    unsettled.append(hold_back_in_full_run_for(other, edit plans, positions, books, yard))
   }
 }
 
@@ -105,7 +133,7 @@ spec fn has_held(
 }
 
 // Holds back the visits that a line under `other` may be for, and returns their ids.
-fn hold_back_for(
+fn hold_back_in_full_run_for(
   other: Name,
   edit plans: List<Plan>,
   positions: Positions,
@@ -191,26 +219,7 @@ fn positions_by_container(visits: [Visit]) -> Positions {
   positions
 }
 
-// Whether a line that stands under another visit may really be for this one.
-fn may_be_for(billed: Billed, visit: Visit, drafts: [Draft], books: Ledger, as_of: Date) -> Bool {
-  if not is_same_container(billed.container, visit.container) { return false }
-
-  item = billed.charge.line.item
-  match item {
-    :storage(date) => visit.gate_in <= date <= (visit.left else as_of)
-
-    // It doesn't say what it's for, so only its date can rule it out.
-    :lump_sum(_) => min(visit.booked, visit.gate_in) <= billed.date
-
-    // Each visit may use the same ids for its moves. So a move is only in doubt if it had been made
-    // by then, and this run would start to charge for it.
-    :move(id) => visit.moves.any(move => move.id == id and move.date <= billed.date)
-      and drafts.any(draft => draft.credits is none and draft.lines.any(line => line.item == item))
-      and not books.billed(visit.id).any(
-        own => is_same_container(own.container, visit.container) and own.charge.line.item == item
-      )
-  }
-}
+// The further search for a run for one visit
 
 spec fn is_day_of(billed: Billed, visit: Visit, as_of: Date) -> Bool {
   billed.charge.line.item is :storage(_) and overlaps(billed, visit, as_of)
@@ -233,7 +242,7 @@ pub spec fn has_no_day_of(
 
 // Why a visit's drafts can't be issued without the other visits' plans, or none if they can. Until
 // another visit is rebilled, the lines that its plan would credit still stand.
-pub fn reason_to_wait(
+pub fn reason_to_wait_in_one_visit_run(
   visit: Visit,
   drafts: [Draft],
   plans: [Plan],
@@ -272,7 +281,7 @@ pub fn reason_to_wait(
 
     if other.id == visit.id { continue }
 
-    // If it's held back, `hold_back` has looked at its lines.
+    // If it's held back, `hold_back_in_full_run` has looked at its lines.
     :issue(waiting) = plans[at] else continue
     lines = books.billed(other.id)
     for done, billed in lines {

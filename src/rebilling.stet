@@ -149,7 +149,8 @@ pub fn rebill_visit(edit books: Ledger, yard: Yard, id: Str) -> Run fails NoVisi
   match plans[at] {
     :held_back(reason) => Run { held_back: [HeldBack { visit: visit.id, reason }] }
     :issue(drafts) => {
-      if clashes.reason_to_wait(visit, drafts, plans, books, yard.records) is some(reason) {
+      if clashes.reason_to_wait_in_one_visit_run(visit, drafts, plans, books, yard.records)
+          is some(reason) {
         return Run { held_back: [HeldBack { visit: visit.id, reason }] }
       }
 
@@ -163,7 +164,7 @@ pub fn rebill_visit(edit books: Ledger, yard: Yard, id: Str) -> Run fails NoVisi
 // Nothing is issued until it's known which visits are held back, since their lines will stand.
 fn plan_all(books: Ledger, yard: Yard) -> List<Plan> {
   var plans = yard.records.visits.map(visit => Plan(visit, books, yard))
-  clashes.hold_back(edit plans, books, yard)
+  clashes.hold_back_in_full_run(edit plans, books, yard)
   plans
 }
 
