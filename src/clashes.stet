@@ -48,9 +48,26 @@ fn may_be_for(billed: Billed, visit: Visit, drafts: [Draft], books: Ledger, as_o
     // by then, and this run would start to charge for it.
     :move(id) => visit.moves.any(move => move.id == id and move.date <= billed.date)
       and drafts.any(draft => draft.credits is none and draft.lines.any(line => line.item == item))
-      and not books.billed(visit.id).any(
-        own => is_same_container(own.container, visit.container) and own.charge.line.item == item
-      )
+      and not OwnItems(visit, books).has(item)
+  }
+}
+
+// What stands under a visit already. A line for another container doesn't count. It isn't a list,
+// since a container with many visits has this looked up for each pair of them.
+type OwnItems { unread: [Billed], container: Str }
+
+fn OwnItems.new(visit: Visit, books: Ledger) -> OwnItems {
+  OwnItems { unread: books.billed(visit.id), container: visit.container }
+}
+
+OwnItems is Iterator {
+  fn next(edit self) -> read Item? {
+    while @unread.first() is some(billed) {
+      @unread = @unread[1..]
+      if is_same_container(billed.container, @container) { return billed.charge.line.item }
+    }
+
+    none
   }
 }
 
@@ -267,9 +284,7 @@ pub fn reason_to_wait_in_one_visit_run(
   }
 
   invoiced = invoiced_items(drafts)
-  own = books.billed(visit.id)
-    .filter(billed => is_same_container(billed.container, visit.container))
-  is_any_new = not Set.of(own.map(billed => billed.charge.line.item)).has_all(invoiced)
+  is_any_new = not Set.of(OwnItems(visit, books).map(item => copy item)).has_all(invoiced)
   for at, other in given.visits {
     invariant every i in 0..at {
       if given.visits[i].id != visit.id and plans[i] is :issue(_) {
