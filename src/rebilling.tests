@@ -2,7 +2,7 @@ import ./blame { Cause, Party }
 import ./money { Money }
 import ./documents { Item, Line }
 import ./records { Move, Records, Roll, Visit }
-import ./samples { credit_note, invoice, lump_sum, march, on_schedule, ruling, storage_day }
+import ./samples { change, credit_note, invoice, lump_sum, march, on_schedule, ruling, storage_day }
 import ./statement { Statement }
 import ./stories { Story }
 
@@ -229,6 +229,32 @@ test "older records don't undo a later bill" {
   _ = issued(edit books, rolled_by(:line))
   expect rebill(edit books, Yard(Records { ..on_schedule(), as_of: march(30) }))
     == Run { held_back: [HeldBack { visit: "V1", reason: :billed_later(march(31)) }] }
+}
+
+test "but older records with the same as_of do, until the newer ones are rebilled again" {
+  var books = Ledger([]), appealed = rolled_by(:line)
+  appealed.rulings.push(ruling("R", :terminal))
+  _ = issued(edit books, appealed)
+  expect issued(edit books, rolled_by(:line))
+    == ["CN-000001 for INV-000002 North Quay 120.00", "INV-000003 Blue Line 120.00"]
+  expect issued(edit books, appealed)
+    == ["CN-000002 for INV-000003 Blue Line 120.00", "INV-000004 North Quay 120.00"]
+}
+
+test "a correct line that's credited by hand is invoiced again" {
+  var books = Ledger([])
+  _ = issued(edit books, on_schedule())
+  books.post(credit_note("favor", 31, invoice("INV-000001", [storage_day(8)])))
+  expect issued(edit books, on_schedule()) == ["INV-000002 Acme Tea 10.00"]
+}
+
+test "a mistyped sailing change costs the line though a second corrects it, until it's taken out" {
+  var books = Ledger([]), given = on_schedule()
+  given.sailings[0].changes = [change("mistyped", 2, 2), change("corrected", 2, 10)]
+  given.rulings = [ruling("mistyped", :line), ruling("corrected", :line)]
+  expect issued(edit books, given) == ["INV-000001 Blue Line 30.00"]
+  expect issued(edit books, on_schedule())
+    == ["CN-000001 for INV-000001 Blue Line 30.00", "INV-000002 Acme Tea 30.00"]
 }
 
 test "an invoice holds its visit back if it's dated before both the booking and the gate-in" {
