@@ -10,7 +10,8 @@ None.
    sailing change, however late an overdue ship's is announced, or a roll that the shipper isn't
    ruled to have caused.
    - A container is ready on time if, at the end of a cutoff day, it's in the yard with its papers
-     complete, and under no hold that's ruled its shipper's. A hold with no ruling yet isn't.
+     complete, and under no hold that's ruled its shipper's. One with no ruling yet doesn't make it
+     late, unless it's later ruled the shipper's.
    - Any cutoff that was in force while it was booked on that ship will do, and it then counts as on
      time for each later ship too.
    - A cutoff that comes after the container left counts only if it was announced by the day that it
@@ -41,6 +42,8 @@ None.
     of any other reason. To release the visit, give it an id of its own, or correct its dates.
 
 ## Other rules
+README.md explains the terms and gives the main rules, which aren't repeated here.
+
 ### Days and rates
 - The day of gate-in and the day that the container leaves both count, as do weekends and holidays.
   One that's still in the yard is billed through `as_of`.
@@ -48,6 +51,7 @@ None.
 - If a ship's delay pushes a ready shipper's own later days up the scale, they're charged at the
   scale's full rate, and the difference is taken off as *relief*, shown beside the rate. The
   terminal goes without it. A hold's own days earn no relief.
+- A move is charged even on a free day.
 - Amounts have two decimal places, one currency and no tax.
 
 ### Delays
@@ -58,7 +62,8 @@ None.
   have cost the shipper.
 - The booked departure is the one that had been announced before the day of the booking. A roll
   lasts until the new ship's departure as announced before the day of the roll. If that departure
-  had passed, the planned days or the roll last through the day of the booking or roll.
+  had passed, the planned days or the roll last through the day of the booking or roll. So a sailing
+  change only takes days after the container was put on that ship.
 - A sailing change is a delay of its own if it's announced from the day that the container was put
   on that ship through the day that it was rolled off.
 - A change that's announced after that roll counts too, if the departure that it replaces was before
@@ -73,9 +78,6 @@ None.
 - A hold covers the day that it's placed and the day that it's released.
 - Of two rulings, rolls, changes or moves on one day, the one that's listed later came later.
 
-### Moves
-- A move that names a delay goes to that delay's cause, even on a free day.
-
 ### Documents
 - A document is for one visit and one payer. The terminal gets invoices too.
 - A credit note cancels whole lines of one invoice. A lump sum is always credited, and replaced by
@@ -85,10 +87,11 @@ None.
 - Numbers go on from the ledger's highest `INV-` and `CN-`.
 
 ### Visits that are held back
-- A visit's statement is refused, and so the visit is held back, in any of these cases:
+- A visit's statement is refused, and so the visit is held back, for the first of these that applies:
   - A move names a delay that isn't the visit's own.
-  - A delay has no ruling, and covers an extra day or is named by a move. No other delay needs one.
+  - A delay that covers an extra day has no ruling.
   - No delay explains an extra day.
+  - A delay that a move names has no ruling. No other delay needs one.
   - One roll leaves it with no ship, a later roll made while it still has none is blamed on a party
     that didn't cause the first, and the first has an extra day of the stay after the later one's
     date. A later roll that's ruled nobody's, or has no ruling, blames no party. Both rolls are
@@ -140,8 +143,7 @@ None.
     move outside the stay, a hold that's released before it's placed, or a cutoff after its
     departure
 - A ledger is refused if it's missing, repeats a number or credits a line that isn't standing.
-- `--visit` is refused for an id that only the ledger has, and `--company` for a name that has no
-  account to print.
+- `--company` is refused for a name that has no account to print.
 - The payments are refused for any of these, even in an entry dated after `as_of`. The message names
   the entry, if there is one.
   - an unknown field, or `terms` that isn't a whole number from 0 to 365

@@ -1,40 +1,129 @@
 # Rolled container charges
 
-A library that rebills storage and handling when an export container misses its booked ship, and a
-small command that drives it. It gives each extra day and move to whoever caused it, and issues the
-credit notes and invoices that correct what was billed before. Given the payments, it also says what
-each company still owes.
+When an export container misses its ship, it waits in the terminal's yard and runs up charges for
+storage and handling. Often the shipper has been invoiced for them before anyone knows whose fault
+the wait was. This program gives each extra day and move to whoever caused it, and issues the credit
+notes and invoices that correct the earlier bill. Given the payments, it also says what each company
+still owes. It's a Stet library, with a small command that drives it.
 
-The shipper pays for the planned days, which end with the earliest departure that the container was
-ever due on. Each later day belongs to a delay: a sailing change, a roll or a customs hold. The
-terminal's ruling says who caused that, and where delays overlap, the precedence table picks one. A
-day that nobody caused is waived. NOTES.md has the finer rules.
+## A first rebill
+In [the example](examples/records.json), Acme Tea's container was to sail on 10 March. The ship was
+two days late, which was Blue Line's fault. Then the terminal left the container behind until the
+15th. Acme Tea has been [invoiced 335.00](examples/ledger.json) for the whole stay.
 
-## The command
-Build it with `stet build`, and try it on a container that met a late ship, a hold and a roll:
+Run these from the project's folder. They work on a copy of the ledger, because a rebill adds to it.
 
-    tmp/main statement examples/records.json
+    stet build
     cp examples/ledger.json tmp/ledger.json
-    tmp/main rebill examples/records.json tmp/ledger.json --dry-run
-    tmp/main rebill examples/records.json tmp/ledger.json --visit V1
     tmp/main rebill examples/records.json tmp/ledger.json
-    tmp/main show tmp/ledger.json
 
-`statement` lists who pays for each day and move, for every visit or for `--visit ID`. `rebill`
-prints the new documents and adds them to the ledger, and `show` prints all that the ledger holds.
+The last command prints the documents that it issued:
 
-`rebill --visit ID` does just that visit's part of a full rebill, with or without `--dry-run`, and
-reports no other visit. It still checks all of the records and the ledger, and refuses an ID that
-isn't in the records. If it would invoice something that may still stand under another visit, it
-holds the visit back and names the other. Rebill that one first, or run a full rebill.
+    Credit note CN-000001 of 2024-03-18, against INV-000417
+    To Acme Tea (shipper), for MSKU1234565 (V1)
+    Storage 9 to 15 March  130.00
+    move M2                 35.00
+    total credited         165.00
 
-Every command refuses a second `--visit` or `--company`.
+    Invoice INV-000418 of 2024-03-18
+    To Acme Tea (shipper), for MSKU1234565 (V1)
+    storage 2024-03-09  10.00
+    storage 2024-03-10  10.00
+    total due           20.00
 
-`rebill` refuses records whose `as_of` is more than one day after today's date in UTC. `statement`
-and `rebill --dry-run` take any date, so they can show what a longer wait would cost.
+    Invoice INV-000419 of 2024-03-18
+    To Blue Line (line), for MSKU1234565 (V1)
+    storage 2024-03-11  10.00
+    storage 2024-03-12  20.00
+    total due           30.00
 
+    Invoice INV-000420 of 2024-03-18
+    To North Quay (terminal), for MSKU1234565 (V1)
+    storage 2024-03-13   20.00
+    storage 2024-03-14   20.00
+    storage 2024-03-15   40.00
+    move M2              35.00
+    total due           115.00
+
+Acme Tea now pays only for the days that it planned on, and for having its container received and
+loaded. If you run the rebill again it prints nothing, since the ledger is now right.
+
+## Terms
+- A **visit** is one stay of one container in the yard. It begins at **gate-in**, the day that the
+  container arrives.
+- The three **parties** are the shipper, whose cargo it is, the shipping line and the terminal.
+- A **sailing** is one departure of a ship. Its **cutoff** is the last day for a container to be
+  ready for it, which means in the yard, with its papers complete, and not held for its shipper's
+  fault.
+- A **delay** is a sailing change, a roll or a hold. A **sailing change** gives a ship new dates. A
+  **roll** takes a container off its ship, and puts it on another or leaves it with none for now. A
+  **hold** is when customs stops the container.
+- A **ruling** is the terminal's decision on who caused a delay: one of the parties, or nobody.
+- A **move** is one handling of the container: `receive`, `load`, `shift` or `inspect`.
+- A **tariff** gives a type of container its free days, a rising **scale** of daily rates, and a
+  price for each kind of move.
+- The **records** are the terminal's tariffs, sailings, visits and rulings, as it knew them at the
+  end of one day. That day is **`as_of`**, and new documents are dated with it.
+- The **ledger** has every invoice and credit note that's been issued. An invoice's line **stands**
+  until a credit note cancels it. A **lump sum** is a line that doesn't list its days or moves.
+- A visit is **held back** if it can't be billed safely yet. It's reported with the reason, its
+  invoices stand, and the other visits are billed.
+
+## Who pays
+The tariff that's in force for the container's type at gate-in holds for the whole stay. After the
+free days, the shipper pays for the planned days, which end with the earliest departure that the
+container was ever due on.
+
+Each later day is an extra day, which belongs to a delay, and the latest ruling on that delay says
+who pays. A day that nobody caused is waived. Where delays overlap, a precedence table picks one,
+but a shipper whose container was ready at the cutoff pays nothing extra for a ship's delay.
+
+A move that names a delay goes to whoever caused that. Of the others, the first `receive` and the
+first `load` are the shipper's, and the rest go to whoever answers for that day.
+
+[NOTES.md](NOTES.md) has the finer rules.
+
+## The commands
+    tmp/main rebill RECORDS LEDGER [--dry-run] [--visit ID]
+    tmp/main statement RECORDS [--visit ID]
+    tmp/main show LEDGER
+    tmp/main account RECORDS LEDGER PAYMENTS [--company NAME]
+
+A second `--visit` or `--company` is refused by name, even if it has the same value.
+
+| Exit code | Meaning |
+|-|-|
+| 0 | Every visit that was asked for was dealt with, or the accounts were printed. |
+| 1 | Some were held back, as for a missing ruling, and are listed on standard error. |
+| 2 | The arguments or a file's contents were refused, or a file couldn't be read or saved. |
+| 3 | The output was lost. Any new documents are in the ledger. |
+
+### rebill
+`rebill` credits the lines that are wrong, invoices what's missing, and leaves correct lines alone.
+It replaces an invoice that names the wrong container. It prints the new documents and adds them to
+the ledger, or with `--dry-run` only prints them. A visit that's only in the ledger is left alone.
+
+A visit is held back if the records don't yet say who pays, if it has a document dated after
+`as_of`, or if an invoice's total wouldn't fit in 63 bits of cents. It's also held back if its id
+seems to have been used before, or if it may be invoiced under another visit's id. In that last
+case, correct the id, or see that the other visit is in the records and can be rebilled too.
+
+`--visit ID` does just that visit's part of a full rebill, and reports no other visit. It refuses
+whatever a full rebill does, and an ID that isn't in the records. If it would invoice something that
+may still stand under another visit, it holds the visit back and names the other. Rebill that one
+first, or run a full rebill.
+
+`rebill` refuses records whose `as_of` is more than one day after today's date in UTC. A dry run and
+the other commands take any date, so they can show what a longer wait would cost.
+
+### statement and show
+`statement` lists who pays for each day and move, for every visit or for `--visit ID`. `show` prints
+every document in the ledger.
+
+### account
 `account` shows what each company owes on `as_of`, once its payments are counted, or with
-`--company NAME` what one does. It changes no file and takes any date. After the rebills above,
+`--company NAME` what one does. The terminal has no account. The command changes no file, and
+refuses the records and ledgers that a dry run does. After the first rebill above,
 
     tmp/main account examples/records.json tmp/ledger.json examples/payments.json --company 'Acme Tea'
 
@@ -55,22 +144,16 @@ shows that the shipper had overpaid, and has been refunded part of that:
 
 What's still open is `current` until it's due, and then `overdue`. An invoice is `queried` instead
 if a full rebill would credit any of it or hold back its visit.
-[examples/payments.json](examples/payments.json) shows every field of the payments. `terms` is the
-number of days to pay in, and only `invoice` and `refunds` may be left out.
 
-| Exit code | Meaning |
-|-|-|
-| 0 | Every visit that was asked for was dealt with, or the accounts were printed. |
-| 1 | Some were held back, as for a missing ruling, and are listed on standard error. |
-| 2 | The arguments or a file's contents were refused, or a file couldn't be read or saved. |
-| 3 | The output was lost. Any new documents are in the ledger. |
-
-[examples/records.json](examples/records.json) shows every field of the records, and
-[src/records.stet](src/records.stet) says which may be left out. A ledger is a JSON list of
-documents, and a new one is `[]`. Put what was invoiced already in it, under the visit's id, as
-[examples/ledger.json](examples/ledger.json) does. A line's item is `{"storage": DATE}`,
-`{"move": ID}` or `{"lump_sum": TEXT}`. A visit that may be invoiced under another id is held back
-until that id is corrected, or that other visit can be rebilled too.
+## The files
+All three are JSON.
+- [examples/records.json](examples/records.json) shows every field of the records, and
+  [src/records.stet](src/records.stet) says which may be left out.
+- A ledger is a list of documents, and a new one is `[]`. Put what was invoiced already in it, under
+  the visit's id, as [examples/ledger.json](examples/ledger.json) does. A line's item is
+  `{"storage": DATE}`, `{"move": ID}` or `{"lump_sum": TEXT}`.
+- [examples/payments.json](examples/payments.json) shows every field of the payments. `terms` is the
+  number of days to pay in, and only `invoice` and `refunds` may be left out.
 
 ## The library
 Add this folder to your project with `stet add DIR port/rolled`, or under a scope of your own.
@@ -97,32 +180,54 @@ fn rebill_json(records_json: [u8], ledger_json: [u8]) -> Text {
 a fourth argument names one company.
 
 ## Limits
+### Delays and rolls
 - If an overdue ship's delay is never recorded, the roll's cause pays for the wait.
+- If an overdue ship's delay is announced in steps after a roll, a step counts only if the departure
+  that it replaces was before the roll. Say that a container is rolled on the 15th, and its ship is
+  later put back from the 10th to the 16th, and then to the 25th. Only the first step counts.
+- A mistyped sailing change has to be taken out of the records. Correcting it by a second change can
+  leave the line paying.
 - After a roll with no ship, its cause pays until the next ship that's recorded.
+
+### The date of the records
+- An older export of the records with the same `as_of` undoes a newer ruling, until the newer export
+  is rebilled again.
+- An `as_of` that's wrong but not in the future is believed. The library believes any `as_of`.
+- A document that's already dated years ahead stays in the ledger. Until that date its visit is held
+  back, and the visit's open invoices are `queried`. The other visits are billed.
+
+### Ids that are reused or mistyped
 - A visit's id must never be used again. That's only caught if a line still stands under it, on an
   invoice that's dated before both the new visit's booking and its gate-in. Otherwise the earlier
   visit's invoices are credited.
+- An invoice that has both its visit and its container wrong is billed again. So is a move that was
+  invoiced under another visit before it was made.
+- An invoice under a mistyped visit id holds back the real visit, but isn't itself `queried`, since
+  its own visit isn't in the records. It's `current` or `overdue`, though it may well be wrong.
+
+### Rebilling one visit
 - A lump sum under a container's next visit may be for the earlier one too, so it can hold back
   `rebill --visit` for that one until it's been replaced.
 - Two visits of one container whose lump sums hold each other back need a full rebill. So do two
   that have each other's days.
-- An invoice that has both its visit and its container wrong is billed again. So is a move that was
-  invoiced under another visit before it was made.
-- An `as_of` that's wrong but not in the future is believed, as is any `as_of` by the library.
-- A document that's already dated years ahead stays in the ledger, and its visit stays held back
-  until that date. The other visits are billed. The visit's open invoices are `queried` until then.
-- An invoice under a mistyped visit id holds back the real visit, but isn't itself `queried`, since
-  its own visit isn't in the records. It's `current` or `overdue`, though it may well be wrong.
+
+### The ledger
+- A credit that's given by hand can't be kept. A ledger that credits part of a line is refused, and
+  if a whole correct line is credited, the next rebill invoices it again.
+- A ledger with two hard links becomes two ledgers at the first save, and a rebill through the other
+  name then issues the same numbers again. A symbolic link is safe.
 
 ## What's proved, and what's only tested
-The proofs cover the calls that return. None says that the program can't panic or run out of memory.
+What's proved holds for every input, while what's tested has only been tried on some. `stet prove`
+checks the proofs, and `stet test --scripts` runs the tests. The proofs cover the calls that return.
+None says that the program can't panic or run out of memory.
 
-Except where they name the command, they're about the answers that the library works out. Reading
-the files, acting on `--visit` and `--company`, printing and saving are only tested. Saving is
-tested under crashes, power cuts and two runs at once.
+Except where they name the command, the proofs are about the answers that the library works out.
+Reading the files, acting on `--visit` and `--company`, printing and saving are only tested. Saving
+is tested under crashes, power cuts and two runs at once.
 
 ### Statements
-Proved of every statement that's made:
+These are proved of every statement that's made:
 - It has each day of the stay once, and each is free, waived or charged to one party. It has each of
   the visit's moves once, at the tariff's price.
 - Its tariff is the one that was in force at gate-in. A day's rate depends only on how far into the
@@ -140,15 +245,17 @@ Proved of every statement that's made:
 Those proofs start from the container's schedule: the rolls and sailing changes that it saw, and
 whether it had been ready on time at each. It's proved that a container never counts as ready if its
 papers weren't complete by the day that it left. The rest of reading the schedule from the records
-is only tested, by examples and against a slow model, on generated stories of several containers
-that share ships. That includes which cutoffs count, which holds over one make a container late, and
-that an overdue ship's delay counts however late it's announced.
+is only tested, by examples and against a slow model, which is a second, simpler version of the
+rules. The two are compared on generated stories of several containers that share ships. That
+includes which cutoffs count, which holds over one make a container late, and that an overdue ship's
+delay counts however late it's announced.
 
 Which of two rulings or moves on one day came later is only tested too. So is that a statement is
-refused when it needs the ship that was offered, and that it's refused only when it has to be.
+refused when a roll left the container with no ship and the records need the one that was offered,
+that it's refused only when it has to be, and which reason is given if there are several.
 
 ### Rebilling
-Proved of both a full rebill and a run for one visit, from any ledger:
+These are proved of both a full rebill and a run for one visit, from any ledger:
 - Once a visit is rebilled, each company's invoices less its credit notes are exactly its days and
   moves on the statement, line for line.
 - A visit gets no document if it's held back, isn't in the records, or was billed correctly already.
@@ -158,7 +265,7 @@ Proved of both a full rebill and a run for one visit, from any ledger:
 - The command changes a file only for a rebill that isn't a dry run. The ledger that it hands over
   to be saved has no new document dated more than a day after today in UTC, by the machine's clock.
 
-Proved of a full rebill:
+These are proved of a full rebill:
 - A visit isn't rebilled while one of its days is still invoiced under a visit that's held back or
   missing from the records. The same goes for a lump sum for its container, unless that was invoiced
   before both its booking and its gate-in.
@@ -169,7 +276,7 @@ Proved of a full rebill:
   - something that may be its own is still invoiced under a visit that's held back or missing
   - a party owes more for it than fits in 63 bits of cents
 
-Proved of a run for one visit:
+These are proved of a run for one visit:
 - It issues no document for any other visit, and reports no other.
 - It fails, with the ledger unchanged, just when the id isn't in the records.
 - It invoices no day that's still invoiced, for that container, under another visit.
@@ -197,7 +304,7 @@ The serial numbers on documents, and just which runs are refused for their `as_o
 too.
 
 ### Accounts
-Proved of the accounts that are returned:
+These are proved of the accounts that are returned:
 - An account's balance is its payer's invoices and refunds less its credit notes and payments,
   through `as_of`. It equals the current, overdue and queried totals less the credit. No account has
   both something open and credit.
