@@ -87,7 +87,7 @@ README.md explains the terms and gives the main rules, which aren't repeated her
 - Numbers go on from the ledger's highest `INV-` and `CN-`.
 
 ### Visits that are held back
-- A visit's statement is refused, and so the visit is held back, for the first of these that applies:
+- A visit gets no statement, and so is held back, for the first of these that applies:
   - A move names a delay that isn't the visit's own.
   - A delay that covers an extra day has no ruling.
   - No delay explains an extra day.

@@ -245,10 +245,10 @@ These are proved of every statement that's made:
 Those proofs start from the container's schedule: the rolls and sailing changes that it saw, and
 whether it had been ready on time at each. It's proved that a container never counts as ready if its
 papers weren't complete by the day that it left. The rest of reading the schedule from the records
-is only tested, by examples and against a slow model, which is a second, simpler version of the
-rules. The two are compared on generated stories of several containers that share ships. That
-includes which cutoffs count, which holds over one make a container late, and that an overdue ship's
-delay counts however late it's announced.
+is only tested. That includes which cutoffs count, which holds over one make a container late, and
+that an overdue ship's delay counts however late it's announced. The tests are examples, and
+generated stories of several containers that share ships. Each story's statements are compared with
+those of a slow model, which is a second, simpler version of the rules.
 
 Which of two rulings or moves on one day came later is only tested too. So is that a statement is
 refused when a roll left the container with no ship and the records need the one that was offered,
